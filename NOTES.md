@@ -1,0 +1,22 @@
+# Notes
+
+## Open questions about the spec
+- **Is there more than one borehole?** The spec names no borehole, and says that intervals never
+  overlap. So a bench serves one borehole, and a second borehole needs a second bench.
+- **Is "below" deeper, or a smaller number?** It's taken as deeper, so an interval's end has to be
+  a larger depth than its start.
+- **Are acknowledging and returning results two steps?** They're taken as one, so that no piece can
+  be acknowledged and still lack its results.
+- **Should the bench check a logger's working?** The spec has the logger work out strike and dip,
+  so the bench files any results that are in range, and doesn't compare them with the angles.
+- **Which conventions do the angles follow?** The spec gives none. Plunge is positive downward,
+  beta is clockwise from the bottom of the hole, and strike follows the right-hand rule. Many mines
+  write a downward hole as negative, and would have to change that sign.
+
+## Rules that must always hold
+1. No two loggers have the same piece at the same time, and nobody is given a piece that's filed.
+2. A piece's results are filed once, by the logger that has it and acknowledges it, and never change.
+3. No piece is lost. If its logger disconnects before acknowledging it, it's the next one given out.
+4. Registered depth intervals never overlap, and each ends deeper than it starts.
+5. Every dip is from 0 to 90 degrees, and every strike is from 0 up to, but not including, 360.
+6. Whatever the bench has confirmed is still there after a restart, with the queue in the same order.
