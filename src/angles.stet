@@ -1,0 +1,17 @@
+// The angles that describe a borehole and the structures in its core. Each is a whole number of
+// hundredths of a degree, so its range is exact.
+
+pub type Degrees = Decimal(2)
+
+// The borehole's compass direction, clockwise from north.
+pub type Trend = Degrees where 0 <= it < 360
+
+// The borehole's angle below the horizontal. It's negative in a hole that's drilled upward.
+pub type Plunge = Degrees where -90 <= it <= 90
+
+// The angle between a structure and the core's axis. At 90, the structure cuts straight across.
+pub type Alpha = Degrees where 0 <= it <= 90
+
+// The angle around the core, clockwise looking down the hole, from the bottom-of-hole line to the
+// structure's farthest point down the hole.
+pub type Beta = Degrees where 0 <= it < 360

@@ -1,0 +1,22 @@
+// An index of the depths that are taken, which finds an overlap without visiting every piece.
+import sorted { SortedMap }
+import ./piece { Interval, PieceId }
+
+data Span { interval: Interval, piece: PieceId }
+
+pub type Depths { by_end: SortedMap<Int, Span> }
+
+pub fn Depths.new() -> Depths { Depths { by_end: SortedMap.new() } }
+
+// Returns the shallowest piece that overlaps `interval`, if any does.
+pub fn Depths.overlapping(self, interval: Interval) -> PieceId? {
+  // The spans don't overlap each other, so the first to end past this start also starts first.
+  var deeper = @by_end.iter().greater_than(interval.start)
+  nearest = try deeper.next()
+  if nearest.value.interval.start < interval.end { nearest.value.piece } else { none }
+}
+
+// The interval mustn't overlap one that's already here.
+pub fn Depths.add(edit self, interval: Interval, piece: PieceId) {
+  _ = @by_end.put(interval.end, Span { interval, piece })
+}

@@ -1,0 +1,19 @@
+// A piece of core, as the drillers register it.
+import ./angles { Alpha, Beta, Plunge, Trend }
+
+pub const max_structures = 100
+
+// Pieces are numbered from 1, in the order in which they're registered.
+pub type PieceId = Int where it >= 1
+
+// Millimetres along the borehole, from its collar.
+pub type Depth = Int where it >= 0
+
+// An interval includes its start and not its end, so one piece may start where another ends.
+pub data Interval { start: Depth, end: Depth } where start < end
+
+// A plane that crosses the core, such as a vein or a fracture.
+pub data Structure { alpha: Alpha, beta: Beta }
+
+pub data Piece { interval: Interval, trend: Trend, plunge: Plunge, structures: List<Structure> }
+  where structures.size <= max_structures

@@ -1,0 +1,33 @@
+test "a piece is read to the hundredth of a degree" {
+  expect parse("REGISTER 0 450 359.99 -90 0/0 90/120.5") == :register(Piece {
+    interval: Interval { start: 0, end: 450 },
+    trend: 359.99,
+    plunge: -90,
+    structures: [Structure { alpha: 0, beta: 0 }, Structure { alpha: 90, beta: 120.50 }],
+  })
+}
+
+test "an interval has to end deeper than it starts" {
+  expect parse("REGISTER 100 {each(100, 99, 0)} 0 60") fails :interval
+}
+
+test "a piece's numbers have to be in range" {
+  expect parse("REGISTER -1 5 0 60") fails :range
+  expect parse("REGISTER 0 5 {each("-0.01", "360")} 60") fails :range
+  expect parse("REGISTER 0 5 0 {each("-90.01", "90.01")}") fails :range
+  expect parse("REGISTER 0 5 0 60 {each("-0.01/0", "90.01/0", "0/-0.01", "0/360")}") fails :range
+}
+
+test "a malformed piece is refused" {
+  arguments = each("", "0 5 0", "0 5.5 0 60", "0 5 0.001 60", "0 5 0 60 45", "0 5 0 60 1/2/3")
+  expect parse("REGISTER {arguments}") fails :syntax
+}
+
+test "a piece has at most 100 structures" {
+  expect parse("REGISTER 0 5 0 60{" 1/2".repeat(100)}") is :register(_)
+  expect parse("REGISTER 0 5 0 60{" 1/2".repeat(101)}") fails :count
+}
+
+test "no line makes the parser panic" (line: List<u8>) {
+  _ = parse(line) catch _ { return }
+}
