@@ -1,14 +1,52 @@
 // The bench's state and its rules. Nothing here waits or uses a port.
 import ./depths { Depths }
-import ./piece { Piece, PieceId }
+import ./piece { LoggerName, Piece, PieceId }
 import ./refusal { Refusal }
+
+// Stands for one connection. A piece is held by a session, since two loggers may give one name.
+pub type SessionId = distinct Int
+
+pub data Holder { session: SessionId, logger: LoggerName }
+
+pub data Counts { queued: Int, held: Int }
 
 pub type Bench {
   pieces: List<Piece> = [],  // Piece number n is at index n - 1.
   depths: Depths = Depths.new(),
+  // The pieces that are still to be logged, front first. One that's held keeps its place here, and
+  // other loggers pass over it.
+  queue: Deque<PieceId> = Deque(),
+  holders: Map<PieceId, Holder> = Map(),
 }
 
 pub fn Bench.new() -> Bench { Bench {} }
+
+// ## Questions
+
+pub fn Bench.piece(self, id: PieceId) -> read Piece? { @pieces.get(id - 1) }
+
+pub fn Bench.held_by(self, session: SessionId) -> PieceId? {
+  for id, holder in @holders {
+    if holder.session == session { return id }
+  }
+
+  none
+}
+
+// The number of pieces that loggers could take now.
+pub fn Bench.available(self) -> Size { @queue.size - @holders.size }
+
+pub fn Bench.counts(self) -> Counts { Counts { queued: @available(), held: @holders.size } }
+
+fn Bench.first_available(self) -> PieceId? {
+  for id in @queue {
+    if not @holders.has(id) { return id }
+  }
+
+  none
+}
+
+// ## Changes
 
 pub fn Bench.register(edit self, piece: Piece) -> PieceId {
   if @depths.overlapping(piece.interval) is some(other) { fail Refusal.overlap(other) }
@@ -16,5 +54,33 @@ pub fn Bench.register(edit self, piece: Piece) -> PieceId {
   id = @pieces.size + 1
   @depths.add(piece.interval, id)
   @pieces.push(piece)
+  @queue.push_back(id)
   id
+}
+
+// Gives the holder the first piece that nobody has. Returns none if there's no such piece, or if
+// the holder's session has one already.
+pub fn Bench.hand_out(edit self, holder: Holder) -> PieceId? {
+  if @held_by(holder.session) is not none { return none }
+
+  id = try @first_available()
+  @holders[id] = holder
+  id
+}
+
+// Returns the session's piece, if it has one, to the front of the queue.
+pub fn Bench.disconnect(edit self, session: SessionId) {
+  id = @held_by(session) else return
+  @holders.swap_remove(id)
+  @queue.remove(position_in(@queue, id))
+  @queue.push_front(id)
+}
+
+// The search is short, since a piece that has been handed out is near the front.
+fn position_in(queue: Deque<PieceId>, id: PieceId) -> Size {
+  for at, queued in queue {
+    if queued == id { return at }
+  }
+
+  panic("a piece that's still to be logged is in the queue")
 }

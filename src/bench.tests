@@ -14,3 +14,26 @@ test "pieces may touch, leave gaps and fill them, but not overlap" {
   expect bench.register(piece_at(200, 301)) fails :overlap(2)
   expect bench.register(piece_at(200, 300)) == 3
 }
+
+fn bench_with(count: Size) -> Bench {
+  var bench = Bench.new()
+  for i in 0..count { _ = bench.register(piece_at(i, i + 1)) }
+  bench
+}
+
+fn logger(session: Int) -> Holder { Holder { session: SessionId(session), logger: "ann" } }
+
+test "each session gets one piece, in the order of registration" {
+  var bench = bench_with(2)
+  expect bench.hand_out(logger(1)) == 1
+  expect bench.hand_out(logger(1)) is none
+  expect bench.hand_out(logger(2)) == 2
+  expect bench.hand_out(logger(3)) is none
+}
+
+test "the piece that was dropped last is at the very front" {
+  var bench = bench_with(3)
+  for session in [1, 2] { _ = bench.hand_out(logger(session)) }
+  for session in [1, 2, 1] { bench.disconnect(SessionId(session)) }
+  expect [3, 4, 5].map(session => bench.hand_out(logger(session))) == [2, 1, 3]
+}

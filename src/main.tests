@@ -1,6 +1,6 @@
 // These tests run the real main on a simulated network, disk and clock.
 import tasks
-import server/scenarios { checkpoint, send_sigterm, write_bytes }
+import server/scenarios { checkpoint, close, send_sigterm, wait, write_bytes }
 
 with scenarios
 
@@ -16,6 +16,17 @@ fn receive(connection: Str) -> Text { exchange(connection, "") }
 
 fn exchange(connection: Str, text: Str) -> Text {
   write_bytes(connection, text, 1s).bytes().utf8_lossy().trim_end()
+}
+
+// Piece n covers the nth metre of the hole, and has one structure.
+fn registration(id: Int) -> Text { "REGISTER {(id - 1) * 1000} {id * 1000} 90 60 45/120" }
+
+fn piece_line(id: Int) -> Text {
+  "PIECE {id} {(id - 1) * 1000} {id * 1000} 90.00 60.00 45.00/120.00"
+}
+
+fn register_pieces(count: Int) {
+  for id in 1..=count { expect send("rig", registration(id)) == "OK {id}" }
 }
 
 // ## Registering
@@ -34,6 +45,62 @@ test "when several drillers register the same depths at once, only one succeeds"
     replies =
       simulate(only: [], () => tasks.map_index(3, i => send("rig-{i}", "REGISTER {i} 9 0 60")))
     expect replies.sorted() == ["ERR overlap 1", "ERR overlap 1", "OK 1"]
+  })
+}
+
+// ## Taking
+
+test "a logger has one piece at a time" {
+  with_server(() => {
+    register_pieces(2)
+    expect send("ann", "TAKE ann") == piece_line(1)
+    expect send("ann", "TAKE ann") == "ERR holding 1"
+    expect send("ann", "STATUS") == "STATUS queued 1 held 1"
+  })
+}
+
+test "waiting loggers are served in the order of their arrival, however long they wait" {
+  with_server(() => {
+    for name in ["ann", "gone", "bo", "cy"] { expect send(name, "TAKE {name}") == "" }
+    close("gone")
+    wait(3h)
+
+    simulate(only: [], () => {
+      expect send("rig", "{registration(1)}\n{registration(2)}") == "OK 1\nOK 2"
+    })
+
+    expect ["ann", "bo", "cy"].map(name => receive(name)) == [piece_line(1), piece_line(2), ""]
+  })
+}
+
+test "a wait ends when its seconds are up, and holds back no earlier reply" {
+  with_server(() => {
+    expect send("ann", "TAKE ann 0") == "NONE"
+    expect send("ann", "STATUS\nTAKE ann 5") == "STATUS queued 0 held 0"
+    wait(5s)
+    expect receive("ann") == "NONE"
+  })
+}
+
+test "a logger that disconnects returns its piece to the front of the queue" {
+  with_server(() => {
+    register_pieces(2)
+    expect send("ann", "TAKE ann") == piece_line(1)
+    close("ann")
+    wait(10ms)
+    expect send("bo", "TAKE bo") == piece_line(1)
+  })
+}
+
+test "a logger that's silent for an hour loses its piece to one that's waiting" {
+  with_server(() => {
+    register_pieces(1)
+    expect send("ann", "TAKE ann") == piece_line(1)
+    expect send("bo", "TAKE bo") == ""
+    wait(59m)
+    expect receive("bo") == ""
+    wait(2m)
+    expect receive("ann") == "BYE idle" and receive("bo") == piece_line(1)
   })
 }
 
@@ -60,5 +127,16 @@ test "a shutdown doesn't wait for an idle client" {
     send_sigterm()
     expect since.exit_codes() == [0] and checkpoint().at - since.at < 1000
     expect receive("rig") == "BYE stopping"
+  })
+}
+
+// A waiter looks up once a second to see whether the server is stopping.
+test "a shutdown ends a logger's wait" {
+  with_server(() => {
+    expect send("ann", "TAKE ann") == ""
+    since = checkpoint()
+    send_sigterm()
+    expect since.exit_codes() == [0] and checkpoint().at - since.at < 1100
+    expect receive("ann") == "NONE\nBYE stopping"
   })
 }

@@ -17,3 +17,9 @@ pub data Structure { alpha: Alpha, beta: Beta }
 
 pub data Piece { interval: Interval, trend: Trend, plunge: Plunge, structures: List<Structure> }
   where structures.size <= max_structures
+
+pub type LoggerName = Text where 1 <= it.size <= 64 and it.bytes.all(byte => is_name_byte(byte))
+
+fn is_name_byte(byte: u8) -> Bool {
+  byte.is_letter() or byte.is_digit() or byte is '.' | '_' | '-'
+}

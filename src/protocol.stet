@@ -1,9 +1,10 @@
 // Reads requests and writes replies. README.md describes the protocol.
 import ./angles { Alpha, Beta, Degrees, Plunge, Trend }
-import ./piece { Depth, Interval, Piece, Structure, max_structures }
+import ./bench { Counts }
+import ./piece { Depth, Interval, LoggerName, Piece, PieceId, Structure, max_structures }
 import ./refusal { Refusal }
 
-pub type Request = register(Piece)
+pub type Request = register(Piece) | take_next(logger: LoggerName, timeout: Duration) | status
 
 // ## Requests
 
@@ -13,6 +14,12 @@ pub fn parse(line: [u8]) -> Request {
   arguments = words[1..]
   match command {
     "REGISTER" => :register(parse_piece(arguments))
+    "TAKE" => match arguments {
+      [name] => :take_next(parse_name(name), forever)
+      [name, seconds] => :take_next(parse_name(name), parse_seconds(seconds))
+      else => fail Refusal.syntax
+    }
+    "STATUS" => if arguments.is_empty() { :status } else { fail Refusal.syntax }
     else => fail Refusal.unknown
   }
 }
@@ -54,9 +61,25 @@ fn parse_angle_pair(word: Str) -> (Degrees, Degrees) {
 // An angle that's finer than a hundredth of a degree is refused, and not rounded.
 fn parse_degrees(word: Str) -> Degrees { Degrees.read(word) else fail Refusal.syntax }
 
+fn parse_name(word: Str) -> LoggerName { LoggerName.of(word) else fail Refusal.syntax }
+
+fn parse_seconds(word: Str) -> Duration {
+  seconds = parse_int(word)
+  if seconds < 0 { fail Refusal.range }
+  Duration.from_seconds(seconds)
+}
+
 fn parse_int(word: Str) -> Int { word.to_int() else fail Refusal.syntax }
 
 // ## Replies
+
+pub fn format_piece(id: PieceId, piece: Piece) -> Text {
+  var line = "PIECE {id} {piece.interval.start} {piece.interval.end} {piece.trend} {piece.plunge}"
+  for structure in piece.structures { line.add(" {structure.alpha}/{structure.beta}") }
+  line
+}
+
+pub fn format_counts(counts: Counts) -> Text { "STATUS queued {counts.queued} held {counts.held}" }
 
 pub fn format_refusal(refusal: Refusal) -> Text {
   match refusal {
@@ -66,6 +89,7 @@ pub fn format_refusal(refusal: Refusal) -> Text {
     :interval => "ERR interval"
     :count => "ERR count"
     :overlap(id) => "ERR overlap {id}"
+    :holding(id) => "ERR holding {id}"
     :full => "ERR full"
   }
 }

@@ -28,6 +28,14 @@ test "a piece has at most 100 structures" {
   expect parse("REGISTER 0 5 0 60{" 1/2".repeat(101)}") fails :count
 }
 
+test "a logger gives a name, and perhaps a number of seconds to wait" {
+  expect parse("TAKE ann.b_2-c") == :take_next("ann.b_2-c", forever)
+  expect parse("TAKE ann 5") == :take_next("ann", 5s)
+  expect parse("TAKE ann -1") fails :range
+  expect parse("TAKE {each("", "a/b", "ann soon", "ann 5 5")}") fails :syntax
+  expect parse("TAKE {"a".repeat(65)}") fails :syntax
+}
+
 test "no line makes the parser panic" (line: List<u8>) {
   _ = parse(line) catch _ { return }
 }

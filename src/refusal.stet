@@ -8,4 +8,5 @@ pub type Refusal =
   | interval          // The interval's end isn't deeper than its start.
   | count             // There are too many structures.
   | overlap(PieceId)  // The interval overlaps that piece's.
+  | holding(PieceId)  // The logger has yet to acknowledge that piece.
   | full              // The server has no room for more.

@@ -2,13 +2,16 @@
 import net
 import tasks
 import server/listener
-import ./desk { Desk }
+import ./bench { Holder }
+import ./desk { Desk, Session }
+import ./refusal { Refusal }
 import ./protocol { Request }
 
 // The longest request, with all its structures written in full, is under half of this.
 const max_line_size = 4_096
 
 pub const options: listener.Options = listener.Options {
+  idle_timeout: 1h,  // A logger is silent for as long as it takes to log a piece.
   request_read_timeout: 30s,
   shutdown_timeout: 4s,
   files_per_connection: 0,
@@ -16,10 +19,11 @@ pub const options: listener.Options = listener.Options {
 }
 
 pub fn handle_connection(edit connection: listener.Connection) {
+  session = Session.open()
   loop {
     connection.mark_idle()  // A shutdown doesn't wait for a connection that is between requests.
     line = connection.read_line(max_line_size)
-    reply = respond(protocol.parse(line)) catch refusal {
+    reply = respond(edit connection, session, protocol.parse(line)) catch Refusal(refusal) {
       // The client may be speaking another protocol, so its later lines mustn't run as commands.
       if refusal is :unknown {
         return connection.send("{protocol.format_refusal(refusal)}\n")
@@ -32,9 +36,15 @@ pub fn handle_connection(edit connection: listener.Connection) {
   }
 }
 
-fn respond(request: Request) -> Text {
+fn respond(edit connection: listener.Connection, session: Session, request: Request) -> Text {
   match request {
     :register(piece) => "OK {Desk.register(piece)}"
+    :take_next(logger, timeout) => {
+      holder = Holder { session: session.id, logger }
+      (id, piece) = desk.wait_for_piece(edit connection, holder, timeout) else return "NONE"
+      protocol.format_piece(id, piece)
+    }
+    :status => protocol.format_counts(Desk.counts())
   }
 }
 
