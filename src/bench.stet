@@ -1,6 +1,7 @@
 // The bench's state and its rules. Nothing here waits or uses a port.
+import ./angles { Orientation }
 import ./depths { Depths }
-import ./piece { LoggerName, Piece, PieceId }
+import ./piece { Filing, LoggerName, Piece, PieceId }
 import ./refusal { Refusal }
 
 // Stands for one connection. A piece is held by a session, since two loggers may give one name.
@@ -8,7 +9,9 @@ pub type SessionId = distinct Int
 
 pub data Holder { session: SessionId, logger: LoggerName }
 
-pub data Counts { queued: Int, held: Int }
+pub type Progress = queued | held(LoggerName) | filed(Filing)
+
+pub data Counts { queued: Int, held: Int, filed: Int }
 
 pub type Bench {
   pieces: List<Piece> = [],  // Piece number n is at index n - 1.
@@ -17,6 +20,7 @@ pub type Bench {
   // other loggers pass over it.
   queue: Deque<PieceId> = Deque(),
   holders: Map<PieceId, Holder> = Map(),
+  filings: Map<PieceId, Filing> = Map(),
 }
 
 pub fn Bench.new() -> Bench { Bench {} }
@@ -24,6 +28,11 @@ pub fn Bench.new() -> Bench { Bench {} }
 // ## Questions
 
 pub fn Bench.piece(self, id: PieceId) -> read Piece? { @pieces.get(id - 1) }
+
+pub fn Bench.progress(self, id: PieceId) -> Progress {
+  if @filings.get(id) is some(filing) { return :filed(filing) }
+  if @holders.get(id) is some(holder) { :held(holder.logger) } else { :queued }
+}
 
 pub fn Bench.held_by(self, session: SessionId) -> PieceId? {
   for id, holder in @holders {
@@ -36,7 +45,9 @@ pub fn Bench.held_by(self, session: SessionId) -> PieceId? {
 // The number of pieces that loggers could take now.
 pub fn Bench.available(self) -> Size { @queue.size - @holders.size }
 
-pub fn Bench.counts(self) -> Counts { Counts { queued: @available(), held: @holders.size } }
+pub fn Bench.counts(self) -> Counts {
+  Counts { queued: @available(), held: @holders.size, filed: @filings.size }
+}
 
 fn Bench.first_available(self) -> PieceId? {
   for id in @queue {
@@ -66,6 +77,19 @@ pub fn Bench.hand_out(edit self, holder: Holder) -> PieceId? {
   id = try @first_available()
   @holders[id] = holder
   id
+}
+
+// Files the results of the piece that the session holds, under its logger's name.
+pub fn Bench.acknowledge(edit self, session: SessionId, id: PieceId, orientations: [Orientation]) {
+  piece = @piece(id) else fail Refusal.missing
+  if @filings.has(id) { fail Refusal.filed }
+  holder = @holders.get(id) else fail Refusal.not_held
+  if holder.session != session { fail Refusal.not_held }
+  if orientations.size != piece.structures.size { fail Refusal.count }
+
+  @filings[id] = Filing { logger: holder.logger, orientations: copy orientations }
+  @holders.swap_remove(id)
+  @queue.remove(position_in(@queue, id))
 }
 
 // Returns the session's piece, if it has one, to the front of the queue.

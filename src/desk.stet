@@ -3,7 +3,8 @@
 import server/config
 import server/listener
 import server/waiters { Waiters }
-import ./bench { Bench, Counts, Holder, SessionId }
+import ./angles { Orientation }
+import ./bench { Bench, Counts, Holder, Progress, SessionId }
 import ./piece { Piece, PieceId }
 import ./refusal { Refusal }
 
@@ -17,6 +18,8 @@ pub shared port Desk = SharedBench {
   held_by,
   hand_out,
   answer_waiter,
+  acknowledge,
+  look_up,
   counts,
 }
 
@@ -48,6 +51,20 @@ pub fn SharedBench.register(edit self, piece: Piece) -> PieceId fails Refusal {
   id = @bench.register(piece)
   @wake_next_logger()
   id
+}
+
+pub fn SharedBench.acknowledge(
+  edit self,
+  session: SessionId,
+  id: PieceId,
+  orientations: [Orientation],
+) fails Refusal {
+  if not config.has_memory_for_growth() { fail Refusal.full }
+  @bench.acknowledge(session, id, orientations)
+}
+
+pub fn SharedBench.look_up(self, id: PieceId) -> (Piece, Progress)? {
+  (try @bench.piece(id), @bench.progress(id))
 }
 
 pub fn SharedBench.counts(self) -> Counts { @bench.counts() }

@@ -55,7 +55,7 @@ test "a logger has one piece at a time" {
     register_pieces(2)
     expect send("ann", "TAKE ann") == piece_line(1)
     expect send("ann", "TAKE ann") == "ERR holding 1"
-    expect send("ann", "STATUS") == "STATUS queued 1 held 1"
+    expect send("ann", "STATUS") == "STATUS queued 1 held 1 filed 0"
   })
 }
 
@@ -76,7 +76,7 @@ test "waiting loggers are served in the order of their arrival, however long the
 test "a wait ends when its seconds are up, and holds back no earlier reply" {
   with_server(() => {
     expect send("ann", "TAKE ann 0") == "NONE"
-    expect send("ann", "STATUS\nTAKE ann 5") == "STATUS queued 0 held 0"
+    expect send("ann", "STATUS\nTAKE ann 5") == "STATUS queued 0 held 0 filed 0"
     wait(5s)
     expect receive("ann") == "NONE"
   })
@@ -101,6 +101,57 @@ test "a logger that's silent for an hour loses its piece to one that's waiting" 
     expect receive("bo") == ""
     wait(2m)
     expect receive("ann") == "BYE idle" and receive("bo") == piece_line(1)
+  })
+}
+
+// ## Filing
+
+test "a piece is queued, held and then filed under its logger's name" {
+  with_server(() => {
+    expect send("rig", "REGISTER 0 450 90 60 45/120 10/0") == "OK 1"
+    expect send("rig", "RESULTS 1") == "QUEUED 1"
+    expect send("ann", "TAKE ann") == "PIECE 1 0 450 90.00 60.00 45.00/120.00 10.00/0.00"
+    expect send("rig", "RESULTS 1") == "HELD 1 ann"
+    expect send("ann", "ACK 1 360/45.5 -10/90") == "OK 1"
+    expect send("rig", "RESULTS 1") == "FILED 1 ann 0.00/45.50 350.00/90.00"
+    expect send("rig", "SHOW 1") == "PIECE 1 0 450 90.00 60.00 45.00/120.00 10.00/0.00"
+    expect send("rig", "{each("SHOW", "RESULTS", "ACK")} 2") == "ERR missing"
+  })
+}
+
+test "only the connection that has a piece can file it, and only once" {
+  with_server(() => {
+    register_pieces(2)
+    expect send("ann", "TAKE ann") == piece_line(1)
+    expect send("other ann", "TAKE ann") == piece_line(2)
+    expect send("other ann", "ACK 1 1/1") == "ERR not_held"
+    expect send("rig", "ACK 1 1/1") == "ERR not_held"
+    expect send("ann", "ACK 1 2/2") == "OK 1"
+    expect send("ann", "ACK 1 3/3") == "ERR filed"
+
+    close("ann")
+    wait(10ms)
+    expect send("rig", "RESULTS 1") == "FILED 1 ann 2.00/2.00"
+    expect send("rig", "STATUS") == "STATUS queued 0 held 1 filed 1"
+  })
+}
+
+test "a logger whose results are refused keeps its piece" {
+  with_server(() => {
+    register_pieces(1)
+    expect send("ann", "TAKE ann") == piece_line(1)
+    expect send("ann", "ACK 1") == "ERR count"
+    expect send("ann", "ACK 1 1/1 2/2") == "ERR count"
+    expect send("ann", "ACK 1 1/90.01") == "ERR range"
+    expect send("ann", "ACK 1 1/90") == "OK 1"
+  })
+}
+
+test "a piece with no structures is acknowledged with no results" {
+  with_server(() => {
+    expect send("rig", "REGISTER 0 450 90 60") == "OK 1"
+    expect send("ann", "TAKE ann\nACK 1\nRESULTS 1")
+      == "PIECE 1 0 450 90.00 60.00\nOK 1\nFILED 1 ann"
   })
 }
 

@@ -1,5 +1,5 @@
-// A piece of core, as the drillers register it.
-import ./angles { Alpha, Beta, Plunge, Trend }
+// A piece of core, as the drillers register it, and the results that a logger files against it.
+import ./angles { Alpha, Beta, Orientation, Plunge, Trend }
 
 pub const max_structures = 100
 
@@ -23,3 +23,6 @@ pub type LoggerName = Text where 1 <= it.size <= 64 and it.bytes.all(byte => is_
 fn is_name_byte(byte: u8) -> Bool {
   byte.is_letter() or byte.is_digit() or byte is '.' | '_' | '-'
 }
+
+// There's one orientation for each of the piece's structures, in the same order.
+pub data Filing { logger: LoggerName, orientations: List<Orientation> }

@@ -1,10 +1,16 @@
 // Reads requests and writes replies. README.md describes the protocol.
-import ./angles { Alpha, Beta, Degrees, Plunge, Trend }
-import ./bench { Counts }
+import ./angles { Alpha, Beta, Degrees, Dip, Orientation, Plunge, Trend }
+import ./bench { Counts, Progress }
 import ./piece { Depth, Interval, LoggerName, Piece, PieceId, Structure, max_structures }
 import ./refusal { Refusal }
 
-pub type Request = register(Piece) | take_next(logger: LoggerName, timeout: Duration) | status
+pub type Request =
+  | register(Piece)
+  | take_next(logger: LoggerName, timeout: Duration)
+  | acknowledge(PieceId, List<Orientation>)
+  | show(PieceId)
+  | results(PieceId)
+  | status
 
 // ## Requests
 
@@ -19,6 +25,12 @@ pub fn parse(line: [u8]) -> Request {
       [name, seconds] => :take_next(parse_name(name), parse_seconds(seconds))
       else => fail Refusal.syntax
     }
+    "ACK" => match arguments {
+      [id, ..] => :acknowledge(parse_id(id), arguments[1..].map(word => parse_orientation(word)))
+      else => fail Refusal.syntax
+    }
+    "SHOW" => :show(parse_lone_id(arguments))
+    "RESULTS" => :results(parse_lone_id(arguments))
     "STATUS" => if arguments.is_empty() { :status } else { fail Refusal.syntax }
     else => fail Refusal.unknown
   }
@@ -52,6 +64,12 @@ fn parse_structures(words: [Str]) -> List<Structure> {
   })
 }
 
+// Any strike can be brought into range. A dip that's out of range is a mistake, so it's refused.
+fn parse_orientation(word: Str) -> Orientation {
+  (strike, dip) = parse_angle_pair(word)
+  Orientation { strike: angles.to_strike(strike), dip: Dip.of(dip) else fail Refusal.range }
+}
+
 // Reads a word such as "45/120.5".
 fn parse_angle_pair(word: Str) -> (Degrees, Degrees) {
   (first, second) = word.cut('/')
@@ -60,6 +78,13 @@ fn parse_angle_pair(word: Str) -> (Degrees, Degrees) {
 
 // An angle that's finer than a hundredth of a degree is refused, and not rounded.
 fn parse_degrees(word: Str) -> Degrees { Degrees.read(word) else fail Refusal.syntax }
+
+fn parse_lone_id(arguments: [Str]) -> PieceId {
+  [id] = arguments else fail Refusal.syntax
+  parse_id(id)
+}
+
+fn parse_id(word: Str) -> PieceId { PieceId.of(parse_int(word)) else fail Refusal.range }
 
 fn parse_name(word: Str) -> LoggerName { LoggerName.of(word) else fail Refusal.syntax }
 
@@ -79,7 +104,23 @@ pub fn format_piece(id: PieceId, piece: Piece) -> Text {
   line
 }
 
-pub fn format_counts(counts: Counts) -> Text { "STATUS queued {counts.queued} held {counts.held}" }
+pub fn format_progress(id: PieceId, progress: Progress) -> Text {
+  match progress {
+    :queued => "QUEUED {id}"
+    :held(logger) => "HELD {id} {logger}"
+    :filed(filing) => {
+      var line = "FILED {id} {filing.logger}"
+      for orientation in filing.orientations { line.add(" {format_orientation(orientation)}") }
+      line
+    }
+  }
+}
+
+fn format_orientation(orientation: Orientation) -> Text { "{orientation.strike}/{orientation.dip}" }
+
+pub fn format_counts(counts: Counts) -> Text {
+  "STATUS queued {counts.queued} held {counts.held} filed {counts.filed}"
+}
 
 pub fn format_refusal(refusal: Refusal) -> Text {
   match refusal {
@@ -90,6 +131,9 @@ pub fn format_refusal(refusal: Refusal) -> Text {
     :count => "ERR count"
     :overlap(id) => "ERR overlap {id}"
     :holding(id) => "ERR holding {id}"
+    :missing => "ERR missing"
+    :filed => "ERR filed"
+    :not_held => "ERR not_held"
     :full => "ERR full"
   }
 }

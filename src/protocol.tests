@@ -36,6 +36,18 @@ test "a logger gives a name, and perhaps a number of seconds to wait" {
   expect parse("TAKE {"a".repeat(65)}") fails :syntax
 }
 
+test "a strike is brought into range, and a dip has to be in range already" {
+  expect parse("ACK 7 360/0 -0.01/90")
+    == :acknowledge(7, [Orientation { strike: 0, dip: 0 }, Orientation { strike: 359.99, dip: 90 }])
+  expect parse("ACK 7 10/{each("-0.01", "90.01")}") fails :range
+}
+
+test "a piece is named by a number from 1" {
+  command = each("ACK", "SHOW", "RESULTS")
+  expect parse("{command} 0") fails :range
+  expect parse("{command} {each("", "one", "1 2")}") fails :syntax
+}
+
 test "no line makes the parser panic" (line: List<u8>) {
   _ = parse(line) catch _ { return }
 }

@@ -6,7 +6,10 @@ pub type Refusal =
   | syntax            // An argument is missing, extra or malformed.
   | range             // A number is outside its range.
   | interval          // The interval's end isn't deeper than its start.
-  | count             // There are too many structures.
+  | count             // There are too many structures, or not one result for each.
   | overlap(PieceId)  // The interval overlaps that piece's.
   | holding(PieceId)  // The logger has yet to acknowledge that piece.
+  | missing           // No piece has that number.
+  | filed             // The piece's results have been filed already.
+  | not_held          // This connection doesn't have the piece.
   | full              // The server has no room for more.

@@ -44,6 +44,18 @@ fn respond(edit connection: listener.Connection, session: Session, request: Requ
       (id, piece) = desk.wait_for_piece(edit connection, holder, timeout) else return "NONE"
       protocol.format_piece(id, piece)
     }
+    :acknowledge(id, orientations) => {
+      Desk.acknowledge(session.id, id, orientations)
+      "OK {id}"
+    }
+    :show(id) => {
+      (piece, _) = Desk.look_up(id) else fail Refusal.missing
+      protocol.format_piece(id, piece)
+    }
+    :results(id) => {
+      (_, progress) = Desk.look_up(id) else fail Refusal.missing
+      protocol.format_progress(id, progress)
+    }
     :status => protocol.format_counts(Desk.counts())
   }
 }
