@@ -1,4 +1,5 @@
 // The bench's state and its rules. Nothing here waits or uses a port.
+import bytes { Bytes }
 import ./angles { Orientation }
 import ./depths { Depths }
 import ./piece { Filing, LoggerName, Piece, PieceId }
@@ -12,6 +13,11 @@ pub data Holder { session: SessionId, logger: LoggerName }
 pub type Progress = queued | held(LoggerName) | filed(Filing)
 
 pub data Counts { queued: Int, held: Int, filed: Int }
+
+// What's saved. Who holds a piece isn't, since a restart ends every connection.
+pub type Change = registered(Piece) | filed(PieceId, Filing) | put_back(PieceId)
+
+pub Change is Bytes
 
 pub type Bench {
   pieces: List<Piece> = [],  // Piece number n is at index n - 1.
@@ -58,9 +64,12 @@ fn Bench.first_available(self) -> PieceId? {
 }
 
 // ## Changes
+// A method that's given `save` calls it after its checks and before its edits, so a change that
+// can't be saved isn't made.
 
-pub fn Bench.register(edit self, piece: Piece) -> PieceId {
+pub fn Bench.register(edit self, piece: Piece, save: fn(Change) fails Refusal) -> PieceId {
   if @depths.overlapping(piece.interval) is some(other) { fail Refusal.overlap(other) }
+  save(:registered(piece))
 
   id = @pieces.size + 1
   @depths.add(piece.interval, id)
@@ -80,21 +89,56 @@ pub fn Bench.hand_out(edit self, holder: Holder) -> PieceId? {
 }
 
 // Files the results of the piece that the session holds, under its logger's name.
-pub fn Bench.acknowledge(edit self, session: SessionId, id: PieceId, orientations: [Orientation]) {
-  piece = @piece(id) else fail Refusal.missing
-  if @filings.has(id) { fail Refusal.filed }
+pub fn Bench.acknowledge(
+  edit self,
+  session: SessionId,
+  id: PieceId,
+  orientations: [Orientation],
+  save: fn(Change) fails Refusal,
+) {
+  @check_unfiled(id)
   holder = @holders.get(id) else fail Refusal.not_held
   if holder.session != session { fail Refusal.not_held }
-  if orientations.size != piece.structures.size { fail Refusal.count }
+  @file(id, Filing { logger: holder.logger, orientations: copy orientations }, save)
+}
 
-  @filings[id] = Filing { logger: holder.logger, orientations: copy orientations }
+// Returns the session's piece, if it has one, to the front of the queue, and says which it was.
+pub fn Bench.disconnect(edit self, session: SessionId) -> PieceId? {
+  id = try @held_by(session)
+  @put_back(id)
+  id
+}
+
+// Makes a saved change again, at startup. It fails if the change couldn't have been made.
+pub fn Bench.replay(edit self, change: Change) {
+  match change {
+    :registered(piece) => _ = @register(piece, _ => {})
+    :filed(id, filing) => {
+      @check_unfiled(id)
+      @file(id, filing, _ => {})
+    }
+    :put_back(id) => {
+      @check_unfiled(id)
+      @put_back(id)
+    }
+  }
+}
+
+fn Bench.check_unfiled(self, id: PieceId) {
+  if id > @pieces.size { fail Refusal.missing }
+  if @filings.has(id) { fail Refusal.filed }
+}
+
+fn Bench.file(edit self, id: PieceId, filing: Filing, save: fn(Change) fails Refusal) {
+  if filing.orientations.size != @pieces[id - 1].structures.size { fail Refusal.count }
+  save(:filed(id, filing))
+
+  @filings[id] = filing
   @holders.swap_remove(id)
   @queue.remove(position_in(@queue, id))
 }
 
-// Returns the session's piece, if it has one, to the front of the queue.
-pub fn Bench.disconnect(edit self, session: SessionId) {
-  id = @held_by(session) else return
+fn Bench.put_back(edit self, id: PieceId) {
   @holders.swap_remove(id)
   @queue.remove(position_in(@queue, id))
   @queue.push_front(id)

@@ -4,20 +4,22 @@ fn piece_at(start: Size, end: Size) -> Piece {
   Piece { interval: Interval { start, end }, trend: 0, plunge: 90, structures: [] }
 }
 
+fn forget(_change: Change) fails Refusal {}
+
 test "pieces may touch, leave gaps and fill them, but not overlap" {
   var bench = Bench.new()
-  expect bench.register(piece_at(100, 200)) == 1
-  expect bench.register(piece_at(300, 400)) == 2
+  expect bench.register(piece_at(100, 200), forget) == 1
+  expect bench.register(piece_at(300, 400), forget) == 2
 
   (start, end) = each((100, 200), (0, 101), (199, 300), (150, 160), (0, 500))
-  expect bench.register(piece_at(start, end)) fails :overlap(1)
-  expect bench.register(piece_at(200, 301)) fails :overlap(2)
-  expect bench.register(piece_at(200, 300)) == 3
+  expect bench.register(piece_at(start, end), forget) fails :overlap(1)
+  expect bench.register(piece_at(200, 301), forget) fails :overlap(2)
+  expect bench.register(piece_at(200, 300), forget) == 3
 }
 
 fn bench_with(count: Size) -> Bench {
   var bench = Bench.new()
-  for i in 0..count { _ = bench.register(piece_at(i, i + 1)) }
+  for i in 0..count { _ = bench.register(piece_at(i, i + 1), forget) }
   bench
 }
 
@@ -34,6 +36,16 @@ test "each session gets one piece, in the order of registration" {
 test "the piece that was dropped last is at the very front" {
   var bench = bench_with(3)
   for session in [1, 2] { _ = bench.hand_out(logger(session)) }
-  for session in [1, 2, 1] { bench.disconnect(SessionId(session)) }
+  for session in [1, 2, 1] { _ = bench.disconnect(SessionId(session)) }
   expect [3, 4, 5].map(session => bench.hand_out(logger(session))) == [2, 1, 3]
+}
+
+test "a saved change that couldn't have been made isn't replayed" {
+  var bench = bench_with(1)
+  filing = Filing { logger: "ann", orientations: [] }
+  bench.replay(:filed(1, filing))
+  expect bench.replay(:registered(piece_at(0, 1))) fails :overlap(1)
+  expect bench.replay(:filed(1, filing)) fails :filed
+  expect bench.replay(:put_back(1)) fails :filed
+  expect bench.replay(:put_back(2)) fails :missing
 }

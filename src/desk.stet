@@ -1,10 +1,10 @@
 // The desk is how connections reach the one bench that they share. No other task runs during one of
 // its methods, so each checks and changes the bench in a single step.
-import server/config
 import server/listener
 import server/waiters { Waiters }
 import ./angles { Orientation }
 import ./bench { Bench, Counts, Holder, Progress, SessionId }
+import ./journal
 import ./piece { Piece, PieceId }
 import ./refusal { Refusal }
 
@@ -40,15 +40,17 @@ fn SharedBench.connect(edit self) -> SessionId {
 }
 
 fn SharedBench.disconnect(edit self, session: SessionId) {
-  @bench.disconnect(session)
+  id = @bench.disconnect(session) else return
   @wake_next_logger()
+
+  // The piece has to go back even if that can't be saved. A restart then only loses its new place.
+  journal.save(:put_back(id)) catch _ { Log.line("couldn't save that piece {id} is at the front") }
 }
 
 // ## Requests
 
 pub fn SharedBench.register(edit self, piece: Piece) -> PieceId fails Refusal {
-  if not config.has_memory_for_growth() { fail Refusal.full }
-  id = @bench.register(piece)
+  id = @bench.register(piece, journal.save)
   @wake_next_logger()
   id
 }
@@ -59,8 +61,7 @@ pub fn SharedBench.acknowledge(
   id: PieceId,
   orientations: [Orientation],
 ) fails Refusal {
-  if not config.has_memory_for_growth() { fail Refusal.full }
-  @bench.acknowledge(session, id, orientations)
+  @bench.acknowledge(session, id, orientations, journal.save)
 }
 
 pub fn SharedBench.look_up(self, id: PieceId) -> (Piece, Progress)? {

@@ -1,16 +1,20 @@
-// bench --listen HOST:PORT
+// bench --listen HOST:PORT [--data DIR]
 //
 // A bench server for oriented drill core. README.md describes its protocol.
 import cli
 import net
+import system
 import tasks
 import server/listener
+import server/wal
 import ./bench { Bench }
 import ./desk { Desk, SharedBench }
+import ./journal
 import ./talk
 
 data Options is cli.Cli {
   listen: net.Address,  // where drillers and loggers connect
+  data: cli.File?,      // the folder that holds the pieces and results (data by default)
 }
 
 fn serve(address: net.Address) {
@@ -25,8 +29,18 @@ fn serve(address: net.Address) {
   if not has_listened { tasks.quit(1) }
 }
 
-// The exit code is 2 for a bad option, and 1 for any other failure.
+// The exit code is 2 for a bad option, 3 if the data is in use, 4 if it's damaged, and 1 for any
+// other failure.
 fn main() {
+  system.private_file_modes()  // so that this machine's other users can't read what it saves
   options = cli.read<Options>("bench")
-  with Desk = SharedBench.new(Bench.new()) { serve(options.listen) }
+  folder: Path = options.data?.path() else "data"
+
+  var bench = Bench.new()
+  var log = journal.open(folder, edit bench)
+  with wal.Wal = edit log {
+    with Desk = SharedBench.new(bench) {
+      tasks.cancel_when(() => serve(options.listen), journal.run_writer)
+    }
+  }
 }

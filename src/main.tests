@@ -1,6 +1,8 @@
 // These tests run the real main on a simulated network, disk and clock.
 import tasks
-import server/scenarios { checkpoint, close, send_sigterm, wait, write_bytes }
+import server/scenarios {
+  checkpoint, close, kill, power_loss, send_sigterm, set_disk_fault, start, wait, write_bytes,
+}
 
 with scenarios
 
@@ -152,6 +154,122 @@ test "a piece with no structures is acknowledged with no results" {
     expect send("rig", "REGISTER 0 450 90 60") == "OK 1"
     expect send("ann", "TAKE ann\nACK 1\nRESULTS 1")
       == "PIECE 1 0 450 90.00 60.00\nOK 1\nFILED 1 ann"
+  })
+}
+
+// ## Restarts and a bad disk
+
+type Stop = sigterm | kill | power_loss
+
+fn restart(stop: Stop) {
+  match stop {
+    :sigterm => send_sigterm()
+    :kill => kill()
+    :power_loss => power_loss()
+  }
+
+  start([])
+}
+
+test "results, depths and the order of the queue survive a restart" {
+  with_server(() => {
+    register_pieces(5)
+    for i, name in ["ann", "bo", "cy"] { expect send(name, "TAKE {name}") == piece_line(i + 1) }
+    expect send("ann", "ACK 1 10/20") == "OK 1"
+    for name in ["bo", "cy"] {
+      close(name)
+      wait(10ms)
+    }
+
+    expect send("rig", "STATUS") == "STATUS queued 4 held 0 filed 1"
+    restart(each(Stop.all))
+    expect send("new rig", "RESULTS 1") == "FILED 1 ann 10.00/20.00"
+    expect send("new rig", registration(1)) == "ERR overlap 1"
+    expect send("new rig", registration(6)) == "OK 6"
+    for id in [3, 2, 4, 5, 6] { expect send("logger {id}", "TAKE di") == piece_line(id) }
+  })
+}
+
+test "a piece that's held at a restart is given out again, ahead of those never taken" {
+  with_server(() => {
+    register_pieces(2)
+    expect send("ann", "TAKE ann") == piece_line(1)
+    restart(each(Stop.all))
+    expect send("ann again", "ACK 1 10/20") == "ERR not_held"
+    expect send("bo", "TAKE bo") == piece_line(1)
+  })
+}
+
+test "on a full disk, changes are refused and a dropped piece still goes back" {
+  with_server(() => {
+    register_pieces(1)
+    expect send("ann", "TAKE ann") == piece_line(1)
+    set_disk_fault(:full)
+    expect send("rig", registration(2)) == "ERR disk"
+    expect send("ann", "ACK 1 10/20") == "ERR disk"
+    expect send("rig", "STATUS") == "STATUS queued 0 held 1 filed 0"
+    close("ann")
+    expect send("bo", "TAKE bo") == piece_line(1)
+
+    set_disk_fault(:ok)
+    wait(5s)
+    expect send("bo", "ACK 1 30/40") == "OK 1"
+    expect send("rig", registration(2)) == "OK 2"
+  })
+}
+
+test "nobody hears of a piece before it's on the disk" {
+  with_server(() => {
+    expect send("ann", "TAKE ann") == ""
+    set_disk_fault(:slow(10s))
+    expect send("rig", registration(1)) == ""
+    expect send("other rig", registration(1)) == ""
+    expect send("office", "SHOW 1") == ""
+    expect receive("ann") == ""
+
+    wait(10s)
+    expect ["rig", "other rig", "office", "ann"].map(name => receive(name))
+      == ["OK 1", "ERR overlap 1", piece_line(1), piece_line(1)]
+  })
+}
+
+test "a change that can't be synced isn't confirmed" {
+  with_server(() => {
+    set_disk_fault(:error)
+    reply = write_bytes("rig", "{registration(1)}\n", 1m)
+    expect reply.bytes() == "BYE disk\n" and reply.is_closed()
+  })
+}
+
+// These two run many times, with a crash, a power failure or a bad disk at each step in turn.
+test "whatever fails, a confirmed piece is kept, and a retry doesn't register it twice" {
+  with_server(() => {
+    reply = simulate(() => send("rig", registration(1)))
+
+    wait(5s)
+    retry = send("new rig", registration(1))
+    expect retry == "ERR overlap 1" or (retry == "OK 1" and reply != "OK 1")
+    restart(:power_loss)
+    expect send("office", "STATUS") == "STATUS queued 1 held 0 filed 0"
+  })
+}
+
+test "whatever fails, confirmed results are kept, and a piece is filed just once" {
+  with_server(() => {
+    register_pieces(1)
+    expect send("ann", "TAKE ann") == piece_line(1)
+    reply = simulate(() => send("ann", "ACK 1 10/20"))
+
+    close("ann")
+    wait(5s)
+    taken = send("bo", "TAKE bo 0")
+    was_filed = taken == "NONE"
+    expect was_filed or (taken == piece_line(1) and reply != "OK 1")
+    expect send("bo", "ACK 1 30/40") == if was_filed { "ERR filed" } else { "OK 1" }
+
+    restart(:power_loss)
+    expect send("office", "RESULTS 1")
+      == if was_filed { "FILED 1 ann 10.00/20.00" } else { "FILED 1 bo 30.00/40.00" }
   })
 }
 

@@ -135,5 +135,6 @@ pub fn format_refusal(refusal: Refusal) -> Text {
     :filed => "ERR filed"
     :not_held => "ERR not_held"
     :full => "ERR full"
+    :disk => "ERR disk"
   }
 }

@@ -12,4 +12,5 @@ pub type Refusal =
   | missing           // No piece has that number.
   | filed             // The piece's results have been filed already.
   | not_held          // This connection doesn't have the piece.
-  | full              // The server has no room for more.
+  | full              // The server has no memory for more.
+  | disk              // The disk is full or failing.

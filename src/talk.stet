@@ -4,8 +4,9 @@ import tasks
 import server/listener
 import ./bench { Holder }
 import ./desk { Desk, Session }
-import ./refusal { Refusal }
+import ./journal
 import ./protocol { Request }
+import ./refusal { Refusal }
 
 // The longest request, with all its structures written in full, is under half of this.
 const max_line_size = 4_096
@@ -32,6 +33,8 @@ pub fn handle_connection(edit connection: listener.Connection) {
       protocol.format_refusal(refusal)
     }
 
+    // Even a question or a refusal may have seen a change that a power failure could still undo.
+    if not journal.wait_until_durable() { return connection.send("BYE disk\n") }
     connection.send("{reply}\n")
   }
 }

@@ -1,0 +1,34 @@
+// Keeps the bench's changes in a write-ahead log. The log is never compacted, since nearly all of
+// it is pieces and results, which are kept for good.
+import bytes
+import server/config
+import server/wal
+import ./bench { Bench, Change }
+import ./refusal { Refusal }
+
+// Opens the log in `folder`, and replays it onto `bench`.
+pub fn open(folder: Path, edit bench: Bench) -> wal.Writer {
+  var log = wal.open(folder, "bench", record => {
+    change = bytes.try_decode<Change>(record) else return false
+    bench.replay(change) catch _ { return false }
+    true
+  })
+
+  log.disable_checkpoints()
+  log
+}
+
+// Syncs the log in the background until it's canceled, and then closes it.
+pub fn run_writer() {
+  // Only a checkpoint would call these two functions.
+  wal.run_writer(_ => false, _ => false)
+}
+
+// Adds a change to the log. It's safe from a power failure only after `wait_until_durable`.
+pub fn save(change: Change) fails Refusal {
+  if not config.has_memory_for_growth() { fail Refusal.full }
+  _ = wal.write(bytes.encode(change)) catch _ { fail Refusal.disk }
+}
+
+// Waits until every change so far is on the disk. If it returns false, they may or may not last.
+pub fn wait_until_durable() -> Bool { wal.wait_synced(wal.last_seq()) }
