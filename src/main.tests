@@ -108,6 +108,15 @@ test "a logger that's silent for an hour loses its piece to one that's waiting" 
 
 // ## Filing
 
+test "a logger can have the bench do its trigonometry" {
+  with_server(() => {
+    expect send("ann", "ORIENT 90 60 90/0 60/180") == "ORIENTED 180.00/30.00 0.00/0.00"
+    expect send("ann", "ORIENT 90 60") == "ORIENTED"
+    expect send("ann", "ORIENT 90") == "ERR syntax"
+    expect send("ann", "ORIENT 90 60 91/0") == "ERR range"
+  })
+}
+
 test "a piece is queued, held and then filed under its logger's name" {
   with_server(() => {
     expect send("rig", "REGISTER 0 450 90 60 45/120 10/0") == "OK 1"

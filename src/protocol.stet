@@ -7,6 +7,7 @@ import ./refusal { Refusal }
 pub type Request =
   | register(Piece)
   | take_next(logger: LoggerName, timeout: Duration)
+  | orient(Trend, Plunge, List<Structure>)
   | acknowledge(PieceId, List<Orientation>)
   | show(PieceId)
   | results(PieceId)
@@ -25,6 +26,11 @@ pub fn parse(line: [u8]) -> Request {
       [name, seconds] => :take_next(parse_name(name), parse_seconds(seconds))
       else => fail Refusal.syntax
     }
+    "ORIENT" => match arguments {
+      [trend, plunge, ..] =>
+        :orient(parse_trend(trend), parse_plunge(plunge), parse_structures(arguments[2..]))
+      else => fail Refusal.syntax
+    }
     "ACK" => match arguments {
       [id, ..] => :acknowledge(parse_id(id), arguments[1..].map(word => parse_orientation(word)))
       else => fail Refusal.syntax
@@ -40,8 +46,8 @@ fn parse_piece(arguments: [Str]) -> Piece {
   [start, end, trend, plunge, ..] = arguments else fail Refusal.syntax
   Piece {
     interval: parse_interval(start, end),
-    trend: Trend.of(parse_degrees(trend)) else fail Refusal.range,
-    plunge: Plunge.of(parse_degrees(plunge)) else fail Refusal.range,
+    trend: parse_trend(trend),
+    plunge: parse_plunge(plunge),
     structures: parse_structures(arguments[4..]),
   }
 }
@@ -52,6 +58,10 @@ fn parse_interval(start_word: Str, end_word: Str) -> Interval {
   if end <= start { fail Refusal.interval }
   Interval { start, end }
 }
+
+fn parse_trend(word: Str) -> Trend { Trend.of(parse_degrees(word)) else fail Refusal.range }
+
+fn parse_plunge(word: Str) -> Plunge { Plunge.of(parse_degrees(word)) else fail Refusal.range }
 
 fn parse_structures(words: [Str]) -> List<Structure> {
   if words.size > max_structures { fail Refusal.count }
@@ -108,15 +118,14 @@ pub fn format_progress(id: PieceId, progress: Progress) -> Text {
   match progress {
     :queued => "QUEUED {id}"
     :held(logger) => "HELD {id} {logger}"
-    :filed(filing) => {
-      var line = "FILED {id} {filing.logger}"
-      for orientation in filing.orientations { line.add(" {format_orientation(orientation)}") }
-      line
-    }
+    :filed(filing) => "FILED {id} {filing.logger}{format_orientations(filing.orientations)}"
   }
 }
 
-fn format_orientation(orientation: Orientation) -> Text { "{orientation.strike}/{orientation.dip}" }
+// Each orientation comes after a space, so that an empty list adds nothing to its line.
+pub fn format_orientations(orientations: [Orientation]) -> Text {
+  orientations.map(orientation => " {orientation.strike}/{orientation.dip}").join("")
+}
 
 pub fn format_counts(counts: Counts) -> Text {
   "STATUS queued {counts.queued} held {counts.held} filed {counts.filed}"

@@ -4,6 +4,7 @@ import tasks
 import server/listener
 import ./bench { Holder }
 import ./desk { Desk, Session }
+import ./geometry
 import ./journal
 import ./protocol { Request }
 import ./refusal { Refusal }
@@ -46,6 +47,10 @@ fn respond(edit connection: listener.Connection, session: Session, request: Requ
       holder = Holder { session: session.id, logger }
       (id, piece) = desk.wait_for_piece(edit connection, holder, timeout) else return "NONE"
       protocol.format_piece(id, piece)
+    }
+    :orient(trend, plunge, structures) => {
+      orientations = structures.map(structure => geometry.orient(trend, plunge, structure))
+      "ORIENTED{protocol.format_orientations(orientations)}"
     }
     :acknowledge(id, orientations) => {
       Desk.acknowledge(session.id, id, orientations)
