@@ -1,8 +1,10 @@
 // These tests run the real main on a simulated network, disk and clock.
+import concurrency_check { Timing }
 import tasks
 import server/scenarios {
   checkpoint, close, kill, power_loss, send_sigterm, set_disk_fault, start, wait, write_bytes,
 }
+import ./model { Logger, Model, Step }
 
 with scenarios
 
@@ -163,6 +165,58 @@ test "a piece with no structures is acknowledged with no results" {
     expect send("rig", "REGISTER 0 450 90 60") == "OK 1"
     expect send("ann", "TAKE ann\nACK 1\nRESULTS 1")
       == "PIECE 1 0 450 90.00 60.00\nOK 1\nFILED 1 ann"
+  })
+}
+
+// ## Against the model
+
+// Takes one of the model's steps on the real server, and returns the reply.
+fn play(step: Step) -> Text {
+  match step {
+    :register(start, end) => send("rig", "REGISTER {start} {end} 90 60")
+    :take_next(logger) => send(logger.name, "TAKE {logger.name} 0")
+    :acknowledge(logger, id) => send(logger.name, "ACK {id}")
+    :disconnect(logger) => {
+      _ = send(logger.name, "STATUS")  // A connection has to be open before it can be closed.
+      close(logger.name)
+      wait(100ms)
+      ""
+    }
+    :results(id) => send("office", "RESULTS {id}")
+  }
+}
+
+test "the server replies as the model does" (steps: List<Step>) {
+  with_server(() => {
+    var model = Model {}
+    head_start: List<Step> = [:register(0, 1), :register(3, 4), :take_next(:ann), :take_next(:bo)]
+    for step in head_start + steps { expect play(step) == model.reply_to(step) }
+  })
+}
+
+test "loggers that work at the same time get distinct pieces, as if they had taken turns" {
+  scripts: List<List<Step>> = [
+    [:register(1, 2), :register(2, 3), :results(1), :results(2)],
+    [:take_next(:ann), :acknowledge(:ann, 1), :take_next(:ann), :acknowledge(:ann, 2)],
+    [:take_next(:bo), :disconnect(:bo), :take_next(:bo), :acknowledge(:bo, 1)],
+    [:take_next(:cy), :acknowledge(:cy, 2), :disconnect(:cy), :take_next(:cy)],
+  ]
+
+  with_server(() => {
+    var model = Model {}
+    expect play(:register(0, 1)) == model.reply_to(:register(0, 1))
+
+    timing = Timing { gaps: [0s, 1ms, 100ms] }
+    calls = simulate(only: [], () => tasks.map(scripts, script => {
+      script.map(step => concurrency_check.call(step, timing, request => play(request)))
+    }))
+
+    violation = concurrency_check.find_violation(
+      model,
+      concurrency_check.merge(calls),
+      (edit state, call) => call.result == state.reply_to(call.request),
+    )
+    expect violation is none
   })
 }
 
