@@ -81,7 +81,6 @@ pub fn wait_for_piece(
 ) -> (PieceId, Piece)? {
   if Desk.held_by(holder.session) is some(id) { fail Refusal.holding(id) }
 
-  connection.flush()  // The client may be waiting for an earlier reply.
   waiters.wait_in_queue(
     edit connection,
     [pieces_key],

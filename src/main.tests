@@ -296,6 +296,15 @@ test "nobody hears of a piece before it's on the disk" {
   })
 }
 
+test "a confirmation isn't held back by the next request's sync" {
+  with_server(() => {
+    set_disk_fault(:slow(10s))
+    expect send("rig", "{registration(1)}\n{registration(2)}") == ""
+    wait(10s)
+    expect receive("rig") == "OK 1"
+  })
+}
+
 test "a change that can't be synced isn't confirmed" {
   with_server(() => {
     set_disk_fault(:error)

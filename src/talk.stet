@@ -37,6 +37,7 @@ pub fn handle_connection(edit connection: listener.Connection) {
     // Even a question or a refusal may have seen a change that a power failure could still undo.
     if not journal.wait_until_durable() { return connection.send("BYE disk\n") }
     connection.send("{reply}\n")
+    connection.flush()  // The next request may wait, for a piece or for the disk.
   }
 }
 
