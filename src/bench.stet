@@ -2,8 +2,8 @@
 import bytes { Bytes }
 import ./angles { Orientation }
 import ./depths { Depths }
-import ./piece { Filing, LoggerName, Piece, PieceId }
-import ./refusal { Refusal }
+import ./piece { Filing, LoggerName, Piece, PieceId, overlaps }
+import ./refusal { Refusal, Unsaved }
 
 // Stands for one connection. A piece is held by a session, since two loggers may give one name.
 pub type SessionId = distinct Int
@@ -28,6 +28,11 @@ pub type Bench {
   holders: Map<PieceId, Holder> = Map(),
   filings: Map<PieceId, Filing> = Map(),
 }
+  // Registered intervals never overlap.
+  claim every later, piece in @pieces {
+    every earlier in 0..later { not overlaps(@pieces[earlier].interval, piece.interval) }
+  }
+  claim @depths.indexes(@pieces)
 
 pub fn Bench.new() -> Bench { Bench {} }
 
@@ -67,7 +72,13 @@ fn Bench.first_available(self) -> PieceId? {
 // A method that's given `save` calls it after its checks and before its edits, so a change that
 // can't be saved isn't made.
 
-pub fn Bench.register(edit self, piece: Piece, save: fn(Change) fails Refusal) -> PieceId {
+pub fn Bench.register(edit self, piece: Piece, save: fn(Change) fails Unsaved) -> PieceId {
+  claim if succeeds { @pieces == old @pieces + [piece] and result == @pieces.size }
+  claim if fails { identical(self, old self) }
+
+  // A piece is refused exactly when it overlaps another.
+  claim (fails Refusal) == any other in old @pieces { overlaps(other.interval, piece.interval) }
+
   if @depths.overlapping(piece.interval) is some(other) { fail Refusal.overlap(other) }
   save(:registered(piece))
 
@@ -94,7 +105,7 @@ pub fn Bench.acknowledge(
   session: SessionId,
   id: PieceId,
   orientations: [Orientation],
-  save: fn(Change) fails Refusal,
+  save: fn(Change) fails Unsaved,
 ) {
   @check_unfiled(id)
   holder = @holders.get(id) else fail Refusal.not_held
@@ -129,7 +140,7 @@ fn Bench.check_unfiled(self, id: PieceId) {
   if @filings.has(id) { fail Refusal.filed }
 }
 
-fn Bench.file(edit self, id: PieceId, filing: Filing, save: fn(Change) fails Refusal) {
+fn Bench.file(edit self, id: PieceId, filing: Filing, save: fn(Change) fails Unsaved) {
   if filing.orientations.size != @pieces[id - 1].structures.size { fail Refusal.count }
   save(:filed(id, filing))
 

@@ -4,7 +4,7 @@ fn piece_at(start: Size, end: Size) -> Piece {
   Piece { interval: Interval { start, end }, trend: 0, plunge: 90, structures: [] }
 }
 
-fn forget(_change: Change) fails Refusal {}
+fn forget(_change: Change) fails Unsaved {}
 
 test "pieces may touch, leave gaps and fill them, but not overlap" {
   var bench = Bench.new()

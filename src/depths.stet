@@ -1,12 +1,27 @@
 // An index of the depths that are taken, which finds an overlap without visiting every piece.
 import sorted { SortedMap }
-import ./piece { Interval, PieceId }
+import ./piece { Interval, Piece, PieceId, overlaps }
 
 data Span { interval: Interval, piece: PieceId }
 
 pub type Depths { by_end: SortedMap<Int, Span> }
+  claim @by_end.is_valid()
 
 pub fn Depths.new() -> Depths { Depths { by_end: SortedMap.new() } }
+
+// The index has each of these pieces, numbered from 1, and nothing else.
+pub spec fn Depths.indexes(self, pieces: [Piece]) -> Bool {
+  every at, piece in pieces {
+    @by_end.get(piece.interval.end) is some(span)
+      and span.interval == piece.interval
+      and span.piece == at + 1
+  }
+    and every entry in @by_end.entries() {
+      entry.value.piece <= pieces.size
+        and pieces[entry.value.piece - 1].interval == entry.value.interval
+        and entry.key == entry.value.interval.end
+    }
+}
 
 // Returns the shallowest piece that overlaps `interval`, if any does.
 pub fn Depths.overlapping(self, interval: Interval) -> PieceId? {

@@ -6,7 +6,7 @@ import ./angles { Orientation }
 import ./bench { Bench, Counts, Holder, Progress, SessionId }
 import ./journal
 import ./piece { Piece, PieceId }
-import ./refusal { Refusal }
+import ./refusal { Refusal, Unsaved }
 
 // All loggers wait in one line, which has this key.
 const pieces_key = "pieces"
@@ -49,7 +49,7 @@ fn SharedBench.disconnect(edit self, session: SessionId) {
 
 // ## Requests
 
-pub fn SharedBench.register(edit self, piece: Piece) -> PieceId fails Refusal {
+pub fn SharedBench.register(edit self, piece: Piece) -> PieceId fails Refusal | Unsaved {
   id = @bench.register(piece, journal.save)
   @wake_next_logger()
   id
@@ -60,7 +60,7 @@ pub fn SharedBench.acknowledge(
   session: SessionId,
   id: PieceId,
   orientations: [Orientation],
-) fails Refusal {
+) fails Refusal | Unsaved {
   @bench.acknowledge(session, id, orientations, journal.save)
 }
 

@@ -4,7 +4,7 @@ import bytes
 import server/config
 import server/wal
 import ./bench { Bench, Change }
-import ./refusal { Refusal }
+import ./refusal { Unsaved }
 
 // Opens the log in `folder`, and replays it onto `bench`.
 pub fn open(folder: Path, edit bench: Bench) -> wal.Writer {
@@ -25,9 +25,9 @@ pub fn run_writer() {
 }
 
 // Adds a change to the log. It's safe from a power failure only after `wait_until_durable`.
-pub fn save(change: Change) fails Refusal {
-  if not config.has_memory_for_growth() { fail Refusal.full }
-  _ = wal.write(bytes.encode(change)) catch _ { fail Refusal.disk }
+pub fn save(change: Change) fails Unsaved {
+  if not config.has_memory_for_growth() { fail Unsaved.full }
+  _ = wal.write(bytes.encode(change)) catch _ { fail Unsaved.disk }
 }
 
 // Waits until every change so far is on the disk. If it returns false, they may or may not last.

@@ -12,6 +12,8 @@ pub type Depth = Int where it >= 0
 // An interval includes its start and not its end, so one piece may start where another ends.
 pub data Interval { start: Depth, end: Depth } where start < end
 
+pub spec fn overlaps(a: Interval, b: Interval) -> Bool { max(a.start, b.start) < min(a.end, b.end) }
+
 // A plane that crosses the core, such as a vein or a fracture.
 pub data Structure { alpha: Alpha, beta: Beta }
 

@@ -143,7 +143,5 @@ pub fn format_refusal(refusal: Refusal) -> Text {
     :missing => "ERR missing"
     :filed => "ERR filed"
     :not_held => "ERR not_held"
-    :full => "ERR full"
-    :disk => "ERR disk"
   }
 }

@@ -12,5 +12,8 @@ pub type Refusal =
   | missing           // No piece has that number.
   | filed             // The piece's results have been filed already.
   | not_held          // This connection doesn't have the piece.
-  | full              // The server has no memory for more.
-  | disk              // The disk is full or failing.
+
+// Why a change that the rules allow wasn't made.
+pub type Unsaved =
+  | full  // The server has no memory for more.
+  | disk  // The disk is full or failing.

@@ -7,7 +7,7 @@ import ./desk { Desk, Session }
 import ./geometry
 import ./journal
 import ./protocol { Request }
-import ./refusal { Refusal }
+import ./refusal { Refusal, Unsaved }
 
 // The longest request, with all its structures written in full, is under half of this.
 const max_line_size = 4_096
@@ -25,13 +25,14 @@ pub fn handle_connection(edit connection: listener.Connection) {
   loop {
     connection.mark_idle()  // A shutdown doesn't wait for a connection that is between requests.
     line = connection.read_line(max_line_size)
-    reply = respond(edit connection, session, protocol.parse(line)) catch Refusal(refusal) {
-      // The client may be speaking another protocol, so its later lines mustn't run as commands.
-      if refusal is :unknown {
-        return connection.send("{protocol.format_refusal(refusal)}\n")
+    reply = respond(edit connection, session, protocol.parse(line)) catch e {
+      match e {
+        // The client may be speaking another protocol, so its later lines mustn't run as commands.
+        Refusal(:unknown) => return connection.send("{protocol.format_refusal(:unknown)}\n")
+        Refusal(refusal) => protocol.format_refusal(refusal)
+        Unsaved(reason) => "ERR {reason.name}"
+        listener.EndReason(reason) => fail reason
       }
-
-      protocol.format_refusal(refusal)
     }
 
     // Even a question or a refusal may have seen a change that a power failure could still undo.
