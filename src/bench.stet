@@ -34,6 +34,44 @@ pub type Bench {
   }
   claim @depths.indexes(@pieces)
 
+  // No piece is lost: the queue has each piece that isn't filed, once, and nothing else.
+  claim every id: PieceId {
+    copies_in(@queue, id) == if @is_unfiled(id) { 1 } else { 0 }
+  }
+
+  // Only such a piece is held, and a session holds at most one.
+  claim every id, _ in @holders { @is_unfiled(id) }
+  claim every id, holder in @holders {
+    every other_id, other in @holders { id == other_id or holder.session != other.session }
+  }
+
+  // A filed piece has one result for each of its structures.
+  claim every id, filing in @filings {
+    id <= @pieces.size and filing.orientations.size == @pieces[id - 1].structures.size
+  }
+
+  // Neither a piece nor its filed results ever change.
+  claim every pub method {
+    @pieces.starts_with(old @pieces)
+      and every id, filing in old @filings { @filings.get(id) == filing }
+  }
+
+  // Results are filed only by acknowledging them, or by replaying that.
+  claim every pub method except [acknowledge, replay] { @filings == old @filings }
+
+spec fn Bench.is_unfiled(self, id: PieceId) -> Bool { id <= @pieces.size and not @filings.has(id) }
+
+spec fn Bench.holds(self, session: SessionId, id: PieceId) -> Bool {
+  @holders.get(id) is some(holder) and holder.session == session
+}
+
+// Every piece but this one has the holder that it had before.
+spec fn Bench.keeps_other_holders(self, before: Bench, id: PieceId) -> Bool {
+  every other: PieceId {
+    other == id or @holders.get(other) == before.holders.get(other)
+  }
+}
+
 pub fn Bench.new() -> Bench { Bench {} }
 
 // ## Questions
@@ -46,6 +84,11 @@ pub fn Bench.progress(self, id: PieceId) -> Progress {
 }
 
 pub fn Bench.held_by(self, session: SessionId) -> PieceId? {
+  claim if result is some(id) { @holds(session, id) }
+  claim if result is none {
+    every _, holder in @holders { holder.session != session }
+  }
+
   for id, holder in @holders {
     if holder.session == session { return id }
   }
@@ -74,6 +117,10 @@ fn Bench.first_available(self) -> PieceId? {
 
 pub fn Bench.register(edit self, piece: Piece, save: fn(Change) fails Unsaved) -> PieceId {
   claim if succeeds { @pieces == old @pieces + [piece] and result == @pieces.size }
+  claim if succeeds {
+    @queue.items() == old @queue.items() + [result] and @holders == old @holders
+  }
+
   claim if fails { identical(self, old self) }
 
   // A piece is refused exactly when it overlaps another.
@@ -92,6 +139,27 @@ pub fn Bench.register(edit self, piece: Piece, save: fn(Change) fails Unsaved) -
 // Gives the holder the first piece that nobody has. Returns none if there's no such piece, or if
 // the holder's session has one already.
 pub fn Bench.hand_out(edit self, holder: Holder) -> PieceId? {
+  // The piece wasn't filed and nobody had it, and every piece ahead of it is held.
+  claim if result is some(id) {
+    @is_unfiled(id)
+      and not (old @holders).has(id)
+      and id == @queue.items().first_where(queued => not (old @holders).has(queued))
+  }
+
+  claim if result is some(id) {
+    @holders.get(id) == holder and @keeps_other_holders(old self, id)
+  }
+
+  claim @queue == old @queue
+
+  // A logger with empty hands gets a piece whenever there's one to have.
+  claim if result is none {
+    identical(self, old self)
+      and (any _, other in @holders { other.session == holder.session } or every id: PieceId {
+        if @is_unfiled(id) { @holders.has(id) }
+      })
+  }
+
   if @held_by(holder.session) is not none { return none }
 
   id = try @first_available()
@@ -107,6 +175,23 @@ pub fn Bench.acknowledge(
   orientations: [Orientation],
   save: fn(Change) fails Unsaved,
 ) {
+  // It's refused unless this session holds the piece and has a result for each structure.
+  claim (fails Refusal)
+    == not ((old self).holds(session, id) and orientations.size == @pieces[id - 1].structures.size)
+  claim if succeeds {
+    not (old @filings).has(id)
+      and @filings.get(id) is some(filing)
+      and filing.logger == (old @holders)[id].logger
+      and filing.orientations == orientations
+  }
+
+  claim every other: PieceId {
+    other == id or @filings.get(other) == (old @filings).get(other)
+  }
+
+  claim @keeps_other_holders(old self, id)
+  claim if fails { identical(self, old self) }
+
   @check_unfiled(id)
   holder = @holders.get(id) else fail Refusal.not_held
   if holder.session != session { fail Refusal.not_held }
@@ -115,6 +200,13 @@ pub fn Bench.acknowledge(
 
 // Returns the session's piece, if it has one, to the front of the queue, and says which it was.
 pub fn Bench.disconnect(edit self, session: SessionId) -> PieceId? {
+  claim every id: PieceId { (result == id) == (old self).holds(session, id) }
+  claim if result is some(id) {
+    @queue.items().first() == id and not @holders.has(id) and @keeps_other_holders(old self, id)
+  }
+
+  claim if result is none { identical(self, old self) }
+
   id = try @held_by(session)
   @put_back(id)
   id
@@ -146,20 +238,26 @@ fn Bench.file(edit self, id: PieceId, filing: Filing, save: fn(Change) fails Uns
 
   @filings[id] = filing
   @holders.swap_remove(id)
-  @queue.remove(position_in(@queue, id))
+  remove_from(edit @queue, id)
 }
 
 fn Bench.put_back(edit self, id: PieceId) {
   @holders.swap_remove(id)
-  @queue.remove(position_in(@queue, id))
+  remove_from(edit @queue, id)
   @queue.push_front(id)
 }
 
 // The search is short, since a piece that has been handed out is near the front.
-fn position_in(queue: Deque<PieceId>, id: PieceId) -> Size {
-  for at, queued in queue {
-    if queued == id { return at }
+fn remove_from(edit queue: Deque<PieceId>, id: PieceId) {
+  claim every other: PieceId {
+    copies_in(queue, other) == copies_in(old queue, other) - if other == id { 1 } else { 0 }
   }
 
-  panic("a piece that's still to be logged is in the queue")
+  var at = 0
+  while (queue.get(at) else panic("a piece that isn't filed is in the queue")) != id { at += 1 }
+  queue.remove(at)
+}
+
+spec fn copies_in(queue: Deque<PieceId>, id: PieceId) -> Int {
+  queue.items().count(queued => queued == id)
 }
