@@ -26,6 +26,7 @@ pub data Orientation { strike: Strike, dip: Dip }
 
 // Returns the strike that points the same way as `bearing`.
 pub fn to_strike(bearing: Degrees) -> Strike {
+  claim never panics
   claim (bearing.units - result.units) % 36_000 == 0
 
   Degrees.units(bearing.units.floor_mod(36_000))

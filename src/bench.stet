@@ -1,4 +1,8 @@
 // The bench's state and its rules. Nothing here waits or uses a port.
+
+// A panic in the middle of a change would end the whole server.
+must only panic explicitly
+
 import bytes { Bytes }
 import ./angles { Orientation }
 import ./depths { Depths }
@@ -97,7 +101,9 @@ pub fn Bench.held_by(self, session: SessionId) -> PieceId? {
 }
 
 // The number of pieces that loggers could take now.
-pub fn Bench.available(self) -> Size { @queue.size - @holders.size }
+pub fn Bench.available(self) -> Size {
+  Size.of(@queue.size - @holders.size) else panic("a piece that's held is in the queue")
+}
 
 pub fn Bench.counts(self) -> Counts {
   Counts { queued: @available(), held: @holders.size, filed: @filings.size }
