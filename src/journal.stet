@@ -27,7 +27,10 @@ pub fn run_writer() {
 // Adds a change to the log. It's safe from a power failure only after `wait_until_durable`.
 pub fn save(change: Change) fails Unsaved {
   if not config.has_memory_for_growth() { fail Unsaved.full }
-  _ = wal.write(bytes.encode(change)) catch _ { fail Unsaved.disk }
+  _ = wal.write(bytes.encode(change)) catch reason {
+    Log.line("can't save a change: {reason}")
+    fail Unsaved.disk
+  }
 }
 
 // Waits until every change so far is on the disk. If it returns false, they may or may not last.

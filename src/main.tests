@@ -268,7 +268,9 @@ test "on a full disk, changes are refused and a dropped piece still goes back" {
     register_pieces(1)
     expect send("ann", "TAKE ann") == piece_line(1)
     set_disk_fault(:full)
+    since = checkpoint()
     expect send("rig", registration(2)) == "ERR disk"
+    expect since.was_logged("can't save a change")
     expect send("ann", "ACK 1 10/20") == "ERR disk"
     expect send("rig", "STATUS") == "STATUS queued 0 held 1 filed 0"
     close("ann")
