@@ -20,3 +20,19 @@
 4. Registered depth intervals never overlap, and each ends deeper than it starts.
 5. Every dip is from 0 to 90 degrees, and every strike is from 0 up to, but not including, 360.
 6. Whatever the bench has confirmed is still there after a restart, with the queue in the same order.
+
+## Other rules
+- One piece may start where another ends. Pieces may leave gaps, and be registered in any order.
+- A piece can't be corrected or removed. Every piece stays in memory, and the log only grows.
+- A piece that was held at a crash goes back to the place that it was taken from. That's ahead of
+  every piece that was never taken, but may be behind one that was dropped later.
+- A dropped piece goes to the front even if the disk is full, but a restart then forgets that move.
+- A logger's name is 1 to 64 ASCII letters, digits, dots, underscores or hyphens. It only labels the
+  results. A piece belongs to its connection, so a logger that reconnects has to take it again.
+- A logger that closes just its sending side has disconnected.
+- An angle that's finer than a hundredth of a degree is refused, and so is a trend or a beta of 360.
+- `ORIENT` rounds to the nearest hundredth. It gives a level plane a strike of 0, and a vertical
+  plane the strike that's under 180. In a vertical hole, the bottom-of-hole line is the side that's
+  opposite the trend when the hole points down, and toward the trend when it points up.
+- `ERR overlap` names the shallowest piece that the interval overlaps.
+- At a shutdown, a waiting logger gets `NONE` and then `BYE stopping`.
