@@ -24,8 +24,9 @@
 ## Other rules
 - One piece may start where another ends. Pieces may leave gaps, and be registered in any order.
 - A piece can't be corrected or removed. Every piece stays in memory, and the log only grows.
-- A piece that was held at a crash goes back to the place that it was taken from. That's ahead of
-  every piece that was never taken, but may be behind one that was dropped later.
+- A piece that's held at a crash, or when a shutdown begins, goes back to the place that it was
+  taken from. That's ahead of every piece that was never taken, but may be behind one that was
+  dropped later. Leaving during a shutdown doesn't count as dropping a piece.
 - A dropped piece goes to the front even if the disk is full, but a restart then forgets that move.
 - A logger's name is 1 to 64 ASCII letters, digits, dots, underscores or hyphens. It only labels the
   results. A piece belongs to its connection, so a logger that reconnects has to take it again.

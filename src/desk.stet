@@ -40,6 +40,10 @@ fn SharedBench.connect(edit self) -> SessionId {
 }
 
 fn SharedBench.disconnect(edit self, session: SessionId) {
+  // A shutdown ends every session, in no useful order. Their pieces keep their places in the queue,
+  // as they would after a crash, and the restart frees them.
+  if listener.is_stopping() { return }
+
   id = @bench.disconnect(session) else return
   @wake_next_logger()
 

@@ -263,6 +263,32 @@ test "a piece that's held at a restart is given out again, ahead of those never 
   })
 }
 
+test "pieces that are held at a restart keep their order" {
+  with_server(() => {
+    register_pieces(7)
+    for id in 1..=5 { expect send("before {id}", "TAKE ann") == piece_line(id) }
+    restart(each(Stop.all))
+    for id in 1..=7 { expect send("after {id}", "TAKE bo") == piece_line(id) }
+  })
+}
+
+test "a shutdown keeps the order of held pieces, whatever their loggers are in the middle of" {
+  with_server(() => {
+    register_pieces(4)
+    for id in 1..=4 { expect send("before {id}", "TAKE ann") == piece_line(id) }
+    expect exchange("before 2", "ACK 2 10/") == ""
+
+    // The sync outlasts the shutdown, so this request is cut off as it waits.
+    set_disk_fault(:slow(10s))
+    expect send("before 3", registration(5)) == ""
+    send_sigterm()
+
+    set_disk_fault(:ok)
+    start([])
+    for id in 1..=4 { expect send("after {id}", "TAKE bo") == piece_line(id) }
+  })
+}
+
 test "on a full disk, changes are refused and a dropped piece still goes back" {
   with_server(() => {
     register_pieces(1)
@@ -381,5 +407,15 @@ test "a shutdown ends a logger's wait" {
     send_sigterm()
     expect since.exit_codes() == [0] and checkpoint().at - since.at < 1100
     expect receive("ann") == "NONE\nBYE stopping"
+  })
+}
+
+test "a shutdown doesn't pass a held piece on to a waiting logger" {
+  with_server(() => {
+    register_pieces(1)
+    expect send("ann", "TAKE ann") == piece_line(1)
+    expect send("bo", "TAKE bo") == ""
+    send_sigterm()
+    expect receive("ann") == "BYE stopping" and receive("bo") == "NONE\nBYE stopping"
   })
 }

@@ -1,7 +1,8 @@
 #!/bin/bash
-# Runs the built server through a kill and a restart, on real sockets and a real disk.
+# Runs the built server through a kill and two shutdowns, on real sockets and a real disk.
 # The test runner sets PROGRAM and PORT.
 set -e
+set -m  # Without job control, a background program ignores SIGINT.
 trap 'kill "$pid" 2> /dev/null || true' EXIT
 
 # Starts the server, and connects to it as file descriptor 3.
@@ -15,11 +16,25 @@ start_server() {
   exec 3<> "/dev/tcp/127.0.0.1/$PORT"
 }
 
-# Sends the request $1, and exits with an error unless the reply is $2.
+# Sends the request $1, and exits with an error unless the reply is $2. The connection is $3, or 3.
 expect_reply() {
-  printf '%s\n' "$1" >&3
-  read -r -t 20 reply <&3 || reply='no reply'
+  printf '%s\n' "$1" >&"${3:-3}"
+  read -r -t 20 reply <&"${3:-3}" || reply='no reply'
   [ "$reply" = "$2" ] || { echo "$1 gave $reply"; exit 1; }
+}
+
+# Has four loggers take pieces 2 to 5, in that order, and leaves them connected.
+take_four_pieces() {
+  for id in 2 3 4 5; do
+    exec {logger}<> "/dev/tcp/127.0.0.1/$PORT"
+    expect_reply 'TAKE bo' "PIECE $id ${id}000 ${id}800 90.00 60.00" "$logger"
+  done
+}
+
+# Sends the server the signal $1, and exits with an error unless it stops cleanly.
+stop_server() {
+  kill -s "$1" "$pid"
+  wait "$pid" || { echo "the server didn't exit cleanly on SIG$1"; exit 1; }
 }
 
 # Starts another server on the same data, and exits with an error unless that exits with $1.
@@ -31,20 +46,24 @@ expect_exit_code() {
 
 start_server
 expect_reply 'REGISTER 1000 1450 90 60 45/120' 'OK 1'
-expect_reply 'REGISTER 1450 1800 90 60' 'OK 2'
+for id in 2 3 4 5; do expect_reply "REGISTER ${id}000 ${id}800 90 60" "OK $id"; done
 expect_reply 'TAKE ann' 'PIECE 1 1000 1450 90.00 60.00 45.00/120.00'
 expect_reply 'ACK 1 -10/35.5' 'OK 1'
-expect_reply 'TAKE ann' 'PIECE 2 1450 1800 90.00 60.00'
+take_four_pieces
 expect_exit_code 3  # The data is in use.
 
 kill -9 "$pid"
 wait "$pid" 2> /dev/null || true
 start_server
 expect_reply 'RESULTS 1' 'FILED 1 ann 350.00/35.50'
-expect_reply 'TAKE bo' 'PIECE 2 1450 1800 90.00 60.00'
+take_four_pieces
 
-kill "$pid"
-wait "$pid" || { echo "the server didn't exit cleanly on SIGTERM"; exit 1; }
+for signal in TERM INT; do
+  stop_server "$signal"
+  start_server
+  take_four_pieces
+done
+stop_server TERM
 
 # A log that has lost its end is refused, and not taken for a shorter history.
 for log in data/bench.0 data/bench.1; do
