@@ -195,6 +195,8 @@ pub fn Bench.acknowledge(
     other == id or @filings.get(other) == (old @filings).get(other)
   }
 
+  // The piece leaves the queue, and the others keep their order.
+  claim if succeeds { @queue.items() == all_but((old @queue).items(), id) }
   claim @keeps_other_holders(old self, id)
   claim if fails { identical(self, old self) }
 
@@ -211,6 +213,8 @@ pub fn Bench.disconnect(edit self, session: SessionId) -> PieceId? {
     @queue.items().first() == id and not @holders.has(id) and @keeps_other_holders(old self, id)
   }
 
+  // The others keep their order behind it.
+  claim if result is some(id) { @queue.items() == [id] + all_but((old @queue).items(), id) }
   claim if result is none { identical(self, old self) }
 
   id = try @held_by(session)
@@ -259,6 +263,8 @@ fn remove_from(edit queue: Deque<PieceId>, id: PieceId) {
     copies_in(queue, other) == copies_in(old queue, other) - if other == id { 1 } else { 0 }
   }
 
+  claim if copies_in(old queue, id) == 1 { queue.items() == all_but((old queue).items(), id) }
+
   var at = 0
   while (queue.get(at) else panic("a piece that isn't filed is in the queue")) != id { at += 1 }
   queue.remove(at)
@@ -267,3 +273,5 @@ fn remove_from(edit queue: Deque<PieceId>, id: PieceId) {
 spec fn copies_in(queue: Deque<PieceId>, id: PieceId) -> Int {
   queue.items().count(queued => queued == id)
 }
+
+spec fn all_but(queue: [PieceId], id: PieceId) -> [PieceId] { queue.filter(queued => queued != id) }
