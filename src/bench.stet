@@ -6,6 +6,7 @@ must only panic explicitly
 import bytes { Bytes }
 import ./angles { Orientation }
 import ./depths { Depths }
+import ./ledger { Ledger, all_but }
 import ./piece { Filing, LoggerName, Piece, PieceId, overlaps }
 import ./refusal { Refusal, Unsaved }
 
@@ -62,6 +63,10 @@ pub type Bench {
 
   // Results are filed only by acknowledging them, or by replaying that.
   claim every pub method except [acknowledge, replay] { @filings == old @filings }
+
+pub spec fn Bench.ledger(self) -> Ledger {
+  Ledger { pieces: @pieces, queue: @queue.items(), filings: SpecMap.of(@filings) }
+}
 
 spec fn Bench.is_unfiled(self, id: PieceId) -> Bool { id <= @pieces.size and not @filings.has(id) }
 
@@ -224,6 +229,13 @@ pub fn Bench.disconnect(edit self, session: SessionId) -> PieceId? {
 
 // Makes a saved change again, at startup. It fails if the change couldn't have been made.
 pub fn Bench.replay(edit self, change: Change) {
+  claim succeeds == (old self).ledger().allows(change)
+  claim if succeeds { @ledger() == (old self).ledger().after(change) }
+  claim if fails { identical(self, old self) }
+
+  // So every piece that isn't filed is free after a restart.
+  claim every id, _ in @holders { (old @holders).has(id) }
+
   match change {
     :registered(piece) => _ = @register(piece, _ => {})
     :filed(id, filing) => {
@@ -273,5 +285,3 @@ fn remove_from(edit queue: Deque<PieceId>, id: PieceId) {
 spec fn copies_in(queue: Deque<PieceId>, id: PieceId) -> Int {
   queue.items().count(queued => queued == id)
 }
-
-spec fn all_but(queue: [PieceId], id: PieceId) -> [PieceId] { queue.filter(queued => queued != id) }
