@@ -70,7 +70,9 @@ pub spec fn Bench.ledger(self) -> Ledger {
 
 spec fn Bench.is_unfiled(self, id: PieceId) -> Bool { id <= @pieces.size and not @filings.has(id) }
 
-spec fn Bench.holds(self, session: SessionId, id: PieceId) -> Bool {
+pub spec fn Bench.is_free(self, id: PieceId) -> Bool { @is_unfiled(id) and not @holders.has(id) }
+
+pub spec fn Bench.holds(self, session: SessionId, id: PieceId) -> Bool {
   @holders.get(id) is some(holder) and holder.session == session
 }
 

@@ -24,6 +24,19 @@ pub shared port Desk = SharedBench {
 }
 
 pub type SharedBench { bench: Bench, waiting: Waiters = Waiters.new(), sessions_opened: Int = 0 }
+  // A method saves at most one record, and replaying that record makes the same change again.
+  claim every method { journal.save.calls.size <= 1 }
+  claim every method {
+    every journal.save(change) returned _ {
+      (old @bench).ledger().allows(change)
+        and @bench.ledger() == (old @bench).ledger().after(change)
+    }
+  }
+
+  // Nothing that has to last changes without a record. `disconnect` has a claim of its own.
+  claim every method except [disconnect] {
+    journal.save returned _ or @bench.ledger() == (old @bench).ledger()
+  }
 
 pub fn SharedBench.new(take bench: Bench) -> SharedBench { SharedBench { bench } }
 
@@ -40,6 +53,18 @@ fn SharedBench.connect(edit self) -> SessionId {
 }
 
 fn SharedBench.disconnect(edit self, session: SessionId) {
+  // It tries to save any move, and a shutdown makes none.
+  claim journal.save called or @bench.ledger() == (old @bench).ledger()
+  claim before journal.save(change) { change is :put_back(id) and (old @bench).holds(session, id) }
+  claim if listener.is_stopping returned true { identical(@bench, old @bench) }
+
+  // At any other time the session's piece is at the front and free, whatever the disk does.
+  claim every id: PieceId {
+    if (old @bench).holds(session, id) and not listener.is_stopping returned true {
+      @bench.ledger() == (old @bench).ledger().after(:put_back(id)) and @bench.is_free(id)
+    }
+  }
+
   // A shutdown ends every session, in no useful order. Their pieces keep their places in the queue,
   // as they would after a crash, and the restart frees them.
   if listener.is_stopping() { return }
@@ -54,6 +79,9 @@ fn SharedBench.disconnect(edit self, session: SessionId) {
 // ## Requests
 
 pub fn SharedBench.register(edit self, piece: Piece) -> PieceId fails Refusal | Unsaved {
+  claim succeeds == any journal.save(change) returned _ { change == :registered(piece) }
+  claim (fails Unsaved) == (journal.save failed _)
+
   id = @bench.register(piece, journal.save)
   @wake_next_logger()
   id
@@ -65,6 +93,12 @@ pub fn SharedBench.acknowledge(
   id: PieceId,
   orientations: [Orientation],
 ) fails Refusal | Unsaved {
+  claim succeeds == any journal.save(change) returned _ {
+    change is :filed(filed, filing) and filed == id and filing.orientations == orientations
+  }
+
+  claim (fails Unsaved) == (journal.save failed _)
+
   @bench.acknowledge(session, id, orientations, journal.save)
 }
 
