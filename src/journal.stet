@@ -8,14 +8,25 @@ import ./refusal { Unsaved }
 
 // Opens the log in `folder`, and replays it onto `bench`.
 pub fn open(folder: Path, edit bench: Bench) -> wal.Writer {
-  var log = wal.open(folder, "bench", record => {
-    change = bytes.try_decode<Change>(record) else return false
-    bench.replay(change) catch _ { return false }
-    true
-  })
-
+  var log = wal.open(folder, "bench", record => replay(record, edit bench))
   log.disable_checkpoints()
   log
+}
+
+// Returns false for a record that can't be read or couldn't have been saved, which stops the
+// server.
+fn replay(record: [u8], edit bench: Bench) -> Bool {
+  // What `save` wrote for a change is read back as that change.
+  claim every change: Change {
+    if record == bytes.encode(change) {
+      result == (old bench).ledger().allows(change)
+        and (not result or bench.ledger() == (old bench).ledger().after(change))
+    }
+  }
+
+  change = bytes.try_decode<Change>(record) else return false
+  bench.replay(change) catch _ { return false }
+  true
 }
 
 // Syncs the log in the background until it's canceled, and then closes it.
@@ -26,6 +37,10 @@ pub fn run_writer() {
 
 // Adds a change to the log. It's safe from a power failure only after `wait_until_durable`.
 pub fn save(change: Change) fails Unsaved {
+  claim before wal.write(record) { record == bytes.encode(change) }
+  claim wal.write.calls.size <= 1
+  claim succeeds == (wal.write returned _)
+
   if not config.has_memory_for_growth() { fail Unsaved.full }
   _ = wal.write(bytes.encode(change)) catch reason {
     Log.line("can't save a change: {reason}")

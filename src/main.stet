@@ -12,6 +12,18 @@ import ./desk { Desk, SharedBench }
 import ./journal
 import ./talk
 
+// The log is written only by the methods that are proved to save just what they change.
+claim never uses wal.write except [journal.save]
+
+claim never uses journal.save except [
+  SharedBench.register,
+  SharedBench.acknowledge,
+  SharedBench.disconnect,
+]
+
+// Nothing is replayed once the log is open.
+claim never uses Bench.replay except [journal.open]
+
 data Options is cli.Cli {
   listen: net.Address,  // where drillers and loggers connect
   data: cli.File?,      // the folder that holds the pieces and results (data by default)
