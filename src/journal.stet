@@ -49,4 +49,8 @@ pub fn save(change: Change) fails Unsaved {
 }
 
 // Waits until every change so far is on the disk. If it returns false, they may or may not last.
-pub fn wait_until_durable() -> Bool { wal.wait_synced(wal.last_seq()) }
+pub fn wait_until_durable() -> Bool {
+  claim result == any wal.last_seq() returned newest { wal.wait_synced(newest) returned true }
+
+  wal.wait_synced(wal.last_seq())
+}

@@ -21,6 +21,14 @@ pub const options: listener.Options = listener.Options {
 }
 
 pub fn handle_connection(edit connection: listener.Connection) {
+  // No reply is sent until all that its request changed or saw is on the disk.
+  claim before listener.Connection.send(_, reply) {
+    reply == "BYE disk\n"
+      or reply == "ERR unknown\n"
+      or (after respond returned _ { journal.wait_until_durable returned true }
+        and after respond failed _ { journal.wait_until_durable returned true })
+  }
+
   session = Session.open()
   loop {
     connection.mark_idle()  // A shutdown doesn't wait for a connection that is between requests.
