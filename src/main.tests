@@ -4,7 +4,7 @@ import tasks
 import server/scenarios {
   checkpoint, close, kill, power_loss, send_sigterm, set_disk_fault, start, wait, write_bytes,
 }
-import ./model { Logger, Model, Step }
+import ./model { Bearing, Logger, Model, Results, Step, Stop, Structures }
 
 with scenarios
 
@@ -18,8 +18,11 @@ fn send(connection: Str, request: Str) -> Text { exchange(connection, "{request}
 
 fn receive(connection: Str) -> Text { exchange(connection, "") }
 
-fn exchange(connection: Str, text: Str) -> Text {
-  write_bytes(connection, text, 1s).bytes().utf8_lossy().trim_end()
+// A waiter that nobody wakes still looks up once a second, which `receive` would wait for.
+fn already_received(connection: Str) -> Text { exchange(connection, "", 1ms) }
+
+fn exchange(connection: Str, text: Str, timeout: Duration = 1s) -> Text {
+  write_bytes(connection, text, timeout).bytes().utf8_lossy().trim_end()
 }
 
 // Piece n covers the nth metre of the hole, and has one structure.
@@ -31,6 +34,16 @@ fn piece_line(id: Int) -> Text {
 
 fn register_pieces(count: Int) {
   for id in 1..=count { expect send("rig", registration(id)) == "OK {id}" }
+}
+
+fn restart(stop: Stop) {
+  match stop {
+    :sigterm => send_sigterm()
+    :kill => kill()
+    :power_loss => power_loss()
+  }
+
+  start([])
 }
 
 // ## Registering
@@ -74,6 +87,17 @@ test "waiting loggers are served in the order of their arrival, however long the
     })
 
     expect ["ann", "bo", "cy"].map(name => receive(name)) == [piece_line(1), piece_line(2), ""]
+  })
+}
+
+test "a waiting logger gets a new or a dropped piece at once" {
+  with_server(() => {
+    for name in ["ann", "bo"] { expect exchange(name, "TAKE {name}\n", 10ms) == "" }
+    register_pieces(1)
+    expect already_received("ann") == piece_line(1)
+    close("ann")
+    wait(10ms)
+    expect already_received("bo") == piece_line(1)
   })
 }
 
@@ -173,38 +197,155 @@ test "a piece with no structures is acknowledged with no results" {
 // Takes one of the model's steps on the real server, and returns the reply.
 fn play(step: Step) -> Text {
   match step {
-    :register(start, end) => send("rig", "REGISTER {start} {end} 90 60")
+    :register(start, end, structures) => {
+      angles = structures.map(((alpha, beta)) => " {alpha}/{beta}")
+      send("rig", "REGISTER {start} {end} 90 60{angles.join("")}")
+    }
     :take_next(logger) => send(logger.name, "TAKE {logger.name} 0")
-    :acknowledge(logger, id) => send(logger.name, "ACK {id}")
+    :wait_in_line(logger) => send(logger.name, "TAKE {logger.name}")
+    :acknowledge(logger, id, results) => {
+      angles = results.map(((strike, dip)) => " {strike}/{dip}")
+      send(logger.name, "ACK {id}{angles.join("")}")
+    }
     :disconnect(logger) => {
-      _ = send(logger.name, "STATUS")  // A connection has to be open before it can be closed.
-      close(logger.name)
-      wait(100ms)
+      hang_up(logger.name)
       ""
     }
+    :show(id) => send("office", "SHOW {id}")
     :results(id) => send("office", "RESULTS {id}")
+    :status => send("office", "STATUS")
+    :restart(stop) => {
+      restart(stop)
+      for name in ["rig", "office", "ann", "bo", "cy", "di"] { hang_up(name) }
+      ""
+    }
   }
 }
 
-test "the server replies as the model does" (steps: List<Step>) {
+fn hang_up(connection: Str) {
+  _ = send(connection, "STATUS")  // A connection has to be open before it can be closed.
+  close(connection)
+  wait(100ms)
+}
+
+// Takes the step on both, and compares its reply, what each logger is then sent, and the counts.
+fn compare(edit model: Model, step: Step) {
+  // A request that's sent during a wait isn't read until the wait ends.
+  if step is :take_next(logger) | :wait_in_line(logger) | :acknowledge(logger, _, _) {
+    if model.line.has(logger.name) { return }
+  }
+
+  expect play(step) == model.reply_to(step)
+  sent = model.serve_line()
+  for logger in Logger.all {
+    expect already_received(logger.name) == (sent.get(logger.name) else "")
+  }
+
+  expect play(:status) == model.reply_to(:status)
+}
+
+// Compares every piece, and then the whole of the queue's order, after a restart.
+fn compare_what_lasts(edit model: Model, stop: Stop) {
+  compare(edit model, :restart(stop))
+  for id in 1..=model.cores.size {
+    for step in [Step.show(id), :results(id)] { expect play(step) == model.reply_to(step) }
+  }
+
+  for place, id in model.queue {
+    expect send("place {place}", "TAKE ann 0").starts_with("PIECE {id} ")
+  }
+}
+
+// The numbers are small, so that steps often name the same depths and pieces.
+type Small = Int where 0 <= it <= 6
+
+// Anything that a client might try. Much of it is refused.
+type Attempt =
+  | register(start: Small, end: Small, Structures)
+  | take_next(Logger)
+  | wait_in_line(Logger)
+  | acknowledge(Logger, piece: Small, Results)
+  | disconnect(Logger)
+  | show(piece: Small)
+  | results(piece: Small)
+  | restart(Stop)
+
+fn step_of(attempt: Attempt) -> Step {
+  match attempt {
+    :register(start, end, structures) => :register(start, end, structures)
+    :take_next(logger) => :take_next(logger)
+    :wait_in_line(logger) => :wait_in_line(logger)
+    :acknowledge(logger, id, results) => :acknowledge(logger, id, results)
+    :disconnect(logger) => :disconnect(logger)
+    :show(id) => :show(id)
+    :results(id) => :results(id)
+    :restart(stop) => :restart(stop)
+  }
+}
+
+test "the server replies as the model does" (attempts: List<Attempt>, stop: Stop) {
   with_server(() => {
     var model = Model {}
-    head_start: List<Step> = [:register(0, 1), :register(3, 4), :take_next(:ann), :take_next(:bo)]
-    for step in head_start + steps { expect play(step) == model.reply_to(step) }
+    head_start: List<Step> = [
+      :register(0, 1, []),
+      :register(3, 4, [(45, 120)]),
+      :take_next(:ann),
+      :take_next(:bo),
+    ]
+    for step in head_start + attempts.map(step_of) { compare(edit model, step) }
+    compare_what_lasts(edit model, stop)
+  })
+}
+
+// What happens on an ordinary shift. Little of it is refused, so the queue goes through more.
+type Event =
+  | drill(Structures)
+  | ask(Logger)
+  | finish(Logger, Bearing)
+  | leave(Logger)
+  | restart(Stop)
+
+fn steps_of(event: Event, model: Model) -> List<Step> {
+  match event {
+    :drill(structures) => [:register(model.cores.size, model.cores.size + 1, structures)]
+    :ask(logger) => [:wait_in_line(logger)]
+    :finish(logger, strike) => {
+      id = model.held.get(logger.name) else return [:wait_in_line(logger)]
+      results = model.cores[id - 1].structures.map(((alpha, _)) => (strike, alpha))
+      [:acknowledge(logger, id, results), :wait_in_line(logger)]
+    }
+    :leave(logger) => [:disconnect(logger), :wait_in_line(logger)]
+    :restart(stop) => [Step.restart(stop)] + Logger.all.map(logger => Step.wait_in_line(logger))
+  }
+}
+
+test "through a shift, the server gives out and keeps what the model does" (
+  events: List<Event>,
+  stop: Stop,
+) {
+  with_server(() => {
+    var model = Model {}
+    head_start =
+      Logger.all.map(logger => Event.ask(logger)) + [Event.drill([(45, 120)]), :drill([])]
+    for event in head_start + events {
+      for step in steps_of(event, model) { compare(edit model, step) }
+    }
+
+    compare_what_lasts(edit model, stop)
   })
 }
 
 test "loggers that work at the same time get distinct pieces, as if they had taken turns" {
   scripts: List<List<Step>> = [
-    [:register(1, 2), :register(2, 3), :results(1), :results(2)],
-    [:take_next(:ann), :acknowledge(:ann, 1), :take_next(:ann), :acknowledge(:ann, 2)],
-    [:take_next(:bo), :disconnect(:bo), :take_next(:bo), :acknowledge(:bo, 1)],
-    [:take_next(:cy), :acknowledge(:cy, 2), :disconnect(:cy), :take_next(:cy)],
+    [:register(1, 2, []), :register(2, 3, []), :results(1), :results(2)],
+    [:take_next(:ann), :acknowledge(:ann, 1, []), :take_next(:ann), :acknowledge(:ann, 2, [])],
+    [:take_next(:bo), :disconnect(:bo), :take_next(:bo), :acknowledge(:bo, 1, [])],
+    [:take_next(:cy), :acknowledge(:cy, 2, []), :disconnect(:cy), :take_next(:cy)],
   ]
 
   with_server(() => {
     var model = Model {}
-    expect play(:register(0, 1)) == model.reply_to(:register(0, 1))
+    expect play(:register(0, 1, [])) == model.reply_to(:register(0, 1, []))
 
     timing = Timing { gaps: [0s, 1ms, 100ms] }
     calls = simulate(only: [], () => tasks.map(scripts, script => {
@@ -221,18 +362,6 @@ test "loggers that work at the same time get distinct pieces, as if they had tak
 }
 
 // ## Restarts and a bad disk
-
-type Stop = sigterm | kill | power_loss
-
-fn restart(stop: Stop) {
-  match stop {
-    :sigterm => send_sigterm()
-    :kill => kill()
-    :power_loss => power_loss()
-  }
-
-  start([])
-}
 
 test "results, depths and the order of the queue survive a restart" {
   with_server(() => {

@@ -1,50 +1,82 @@
 // A slow, plain bench, written from the spec's words. It calls nothing of the server's, and the
 // tests compare the two.
 
-pub type Logger = ann | bo | cy
+pub type Logger = ann | bo | cy | di
 
-// The numbers are small, so that steps often name the same depths and pieces.
-pub type Small = Int where 0 <= it <= 6
+pub type Stop = sigterm | kill | power_loss
+
+// Angles are in whole degrees. A logger's strike may be any number of turns out of range.
+pub type Tilt = Int where 0 <= it <= 90
+pub type Turn = Int where 0 <= it < 360
+pub type Bearing = Int where -800 <= it <= 800
+pub type Structures = List<(Tilt, Turn)> where it.size <= 2
+pub type Results = List<(Bearing, Tilt)> where it.size <= 2
 
 pub type Step =
-  | register(start: Small, end: Small)
+  | register(start: Size, end: Size, Structures)
   | take_next(Logger)
-  | acknowledge(Logger, piece: Small)
+  | wait_in_line(Logger)
+  | acknowledge(Logger, piece: Size, Results)
   | disconnect(Logger)
-  | results(piece: Small)
+  | show(piece: Size)
+  | results(piece: Size)
+  | status
+  | restart(Stop)
+
+pub data Core { start: Int, end: Int, structures: Structures }
 
 pub data Model {
-  intervals: List<(Int, Int)> = [],
+  cores: List<Core> = [],
   queue: List<Int> = [],
+  dropped: List<Int> = [],  // The latest is first.
   held: Map<Text, Int> = Map(),
-  filed_by: Map<Int, Text> = Map(),
+  filed: Map<Int, Text> = Map(),
+  line: List<Text> = [],
 }
 
 // Takes the step, and returns the reply that the server should give.
 pub fn Model.reply_to(edit self, step: Step) -> Text {
   match step {
-    :register(start, end) => @register(start, end)
+    :register(start, end, structures) => @register(Core { start, end, structures })
     :take_next(logger) => @take_next(logger.name)
-    :acknowledge(logger, id) => @acknowledge(logger.name, id)
+    :wait_in_line(logger) => @wait_in_line(logger.name)
+    :acknowledge(logger, id, results) => @acknowledge(logger.name, id, results)
     :disconnect(logger) => {
-      if @held.swap_remove(logger.name) is some(id) { @queue.insert(0, id) }
+      @disconnect(logger.name)
       ""
     }
+    :show(id) => @show(id)
     :results(id) => @results(id)
+    :status => "STATUS queued {@queue.size} held {@held.size} filed {@filed.size}"
+    :restart(_) => {
+      @restart()
+      ""
+    }
   }
 }
 
-fn Model.register(edit self, start: Int, end: Int) -> Text {
-  if end <= start { return "ERR interval" }
-  for millimetre in start..end {
-    if @intervals.find_where(((top, base)) => top <= millimetre < base) is some(at) {
+// Gives free pieces to the loggers that are waiting, and returns what each of those is sent.
+pub fn Model.serve_line(edit self) -> Map<Text, Text> {
+  var sent = Map<Text, Text>()
+  while not @line.is_empty() and not @queue.is_empty() {
+    logger = @line.remove(0)
+    sent[logger] = @take_next(logger)
+  }
+
+  sent
+}
+
+fn Model.register(edit self, core: Core) -> Text {
+  if core.end <= core.start { return "ERR interval" }
+  for millimetre in core.start..core.end {
+    if @cores.find_where(other => other.start <= millimetre < other.end) is some(at) {
       return "ERR overlap {at + 1}"
     }
   }
 
-  @intervals.push((start, end))
-  @queue.push(@intervals.size)
-  "OK {@intervals.size}"
+  @cores.push(core)
+  @queue.push(@cores.size)
+  "OK {@cores.size}"
 }
 
 fn Model.take_next(edit self, logger: Str) -> Text {
@@ -53,24 +85,56 @@ fn Model.take_next(edit self, logger: Str) -> Text {
 
   id = @queue.remove(0)
   @held[logger] = id
-  (start, end) = @intervals[id - 1]
-  "PIECE {id} {start} {end} 90.00 60.00"
+  @show(id)
 }
 
-fn Model.acknowledge(edit self, logger: Str, id: Int) -> Text {
+fn Model.wait_in_line(edit self, logger: Str) -> Text {
+  reply = @take_next(logger)
+  if reply != "NONE" { return reply }
+  @line.push(logger)
+  ""
+}
+
+fn Model.acknowledge(edit self, logger: Str, id: Int, results: Results) -> Text {
   if id == 0 { return "ERR range" }
-  if id > @intervals.size { return "ERR missing" }
-  if @filed_by.has(id) { return "ERR filed" }
+  if id > @cores.size { return "ERR missing" }
+  if @filed.has(id) { return "ERR filed" }
   if @held.get(logger) != id { return "ERR not_held" }
+  if results.size != @cores[id - 1].structures.size { return "ERR count" }
 
   @held.swap_remove(logger)
-  @filed_by[id] = logger
+  angles = results.map(((strike, dip)) => " {(strike + 3 * 360) % 360}.00/{dip}.00")
+  @filed[id] = "{logger}{angles.join("")}"
   "OK {id}"
+}
+
+fn Model.disconnect(edit self, logger: Str) {
+  @line.retain(waiting => waiting != logger)
+  id = @held.swap_remove(logger) else return
+  @queue.insert(0, id)
+  @dropped.insert(0, id)
+}
+
+// Pieces that were ever dropped come first, and then the rest in the order of their registration.
+fn Model.restart(edit self) {
+  @held.clear()
+  @line.clear()
+  @queue.clear()
+  for id in @dropped + List.filled_by(@cores.size, at => at + 1) {
+    if not @filed.has(id) { @queue.push_unique(id) }
+  }
+}
+
+fn Model.show(self, id: Int) -> Text {
+  if id == 0 { return "ERR range" }
+  core = @cores.get(id - 1) else return "ERR missing"
+  angles = core.structures.map(((alpha, beta)) => " {alpha}.00/{beta}.00")
+  "PIECE {id} {core.start} {core.end} 90.00 60.00{angles.join("")}"
 }
 
 fn Model.results(self, id: Int) -> Text {
   if id == 0 { return "ERR range" }
-  if @filed_by.get(id) is some(logger) { return "FILED {id} {logger}" }
+  if @filed.get(id) is some(filing) { return "FILED {id} {filing}" }
   for logger, held in @held {
     if held == id { return "HELD {id} {logger}" }
   }
