@@ -3,6 +3,7 @@ import concurrency_check { Timing }
 import tasks
 import server/scenarios {
   checkpoint, close, kill, power_loss, send_sigterm, set_disk_fault, start, wait, write_bytes,
+  write_bytes_until,
 }
 import ./model { Bearing, Logger, Model, Results, Step, Stop, Structures }
 
@@ -129,6 +130,52 @@ test "a logger that's silent for an hour loses its piece to one that's waiting" 
     expect receive("bo") == ""
     wait(2m)
     expect receive("ann") == "BYE idle" and receive("bo") == piece_line(1)
+  })
+}
+
+test "a logger has 30 seconds from a line's first byte to finish it, or loses its piece" {
+  with_server(() => {
+    register_pieces(1)
+    expect send("ann", "TAKE ann") == piece_line(1)
+    expect send("bo", "TAKE bo") == ""
+    expect exchange("ann", "ACK 1 ", 28s) == ""
+    expect exchange("ann", each("", "10/2")) == ""
+    expect already_received("bo") == ""
+    wait(2s)
+    expect already_received("ann") == "BYE idle" and already_received("bo") == piece_line(1)
+  })
+}
+
+test "a line that's finished in time is carried out, however long the silence before it" {
+  with_server(() => {
+    register_pieces(1)
+    expect send("ann", "TAKE ann") == piece_line(1)
+    wait(59m)
+    expect exchange("ann", "ACK 1 10/2", 29s) == ""
+    expect send("ann", "0") == "OK 1"
+    expect send("ann", "RESULTS 1") == "FILED 1 ann 10.00/20.00"
+  })
+}
+
+test "part of a line that's sent behind a TAKE doesn't cut the wait short" {
+  with_server(() => {
+    expect exchange("ann", "TAKE ann\nACK 1 ") == ""
+    wait(5m)
+    register_pieces(1)
+    expect receive("ann") == piece_line(1)
+    expect send("ann", "10/20") == "OK 1"
+  })
+}
+
+test "a logger that leaves its replies unread for a minute loses its piece" {
+  with_server(() => {
+    expect send("rig", "REGISTER 0 450 90 60{" 45/120".repeat(100)}") == "OK 1"
+    expect send("ann", "TAKE ann").starts_with("PIECE 1 ")
+    _ = write_bytes_until("ann", "SHOW 1\n".repeat(500), 0s, _ => true)
+    wait(58s)
+    expect send("office", "RESULTS 1") == "HELD 1 ann"
+    wait(4s)
+    expect send("office", "RESULTS 1") == "QUEUED 1"
   })
 }
 

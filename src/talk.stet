@@ -15,6 +15,7 @@ const max_line_size = 4_096
 pub const options: listener.Options = listener.Options {
   idle_timeout: 1h,  // A logger is silent for as long as it takes to log a piece.
   request_read_timeout: 30s,
+  write_timeout: 1m,
   shutdown_timeout: 4s,
   files_per_connection: 0,
   limits: tasks.Limits { cpu: :per_slice(10s), memory: (1 << 20) + 16 * max_line_size },
