@@ -28,6 +28,8 @@
   taken from. That's ahead of every piece that was never taken, but may be behind one that was
   dropped later. Leaving during a shutdown doesn't count as dropping a piece.
 - A dropped piece goes to the front even if the disk is full, but a restart then forgets that move.
+- When memory is nearly full, `REGISTER` and `ACK` get `ERR full`, and the logger keeps its piece.
+  Questions, taking and dropping still work. A client that there's no room for gets `BYE full`.
 - A logger's name is 1 to 64 ASCII letters, digits, dots, underscores or hyphens. It only labels the
   results. A piece belongs to its connection, so a logger that reconnects has to take it again.
 - A logger that closes just its sending side has disconnected.

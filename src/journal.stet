@@ -41,7 +41,11 @@ pub fn save(change: Change) fails Unsaved {
   claim wal.write.calls.size <= 1
   claim succeeds == (wal.write returned _)
 
-  if not config.has_memory_for_growth() { fail Unsaved.full }
+  // Putting a piece back takes no memory, so only the disk can refuse it.
+  claim wal.write called
+    or (change is not :put_back(_) and config.has_memory_for_growth returned false)
+
+  if change is not :put_back(_) and not config.has_memory_for_growth() { fail Unsaved.full }
   _ = wal.write(bytes.encode(change)) catch reason {
     Log.line("can't save a change: {reason}")
     fail Unsaved.disk

@@ -4,29 +4,12 @@ import exec
 import net
 import settings
 import tasks
-import server/listener
+import ./client { ask, start_server, stop_server }
 
 const driller_count = 20
 const logger_count = 200
 const pieces_per_logger = 50
 const piece_count = logger_count * pieces_per_logger
-
-fn start_server(port: net.Port) -> exec.Child {
-  program = Env.get("PROGRAM") else panic("PROGRAM isn't set")
-  command = exec.any_program(program, ["--listen", "127.0.0.1:{port}"])
-  :started(server) = exec.start(command, exec.Start { output: :pipe, error: :inherit })
-    else panic("the server didn't start")
-  if Exec.stream(server, :output)?.next() is none { panic("the server didn't listen") }
-  server
-}
-
-// Sends a request, and returns what follows `prefix` in the reply.
-fn ask(socket: net.Conn, request: Str, prefix: Str) -> Text {
-  var connection = listener.wrap_outgoing(socket.id(), 2m)
-  connection.send("{request}\n")
-  reply = connection.read_line(4_096).utf8_lossy()
-  reply.strip_prefix(prefix) else panic("{request} got {reply}")
-}
 
 // Registers a share of the pieces, from the bottom of the hole up.
 fn drill(port: net.Port, driller: Int) {
@@ -73,7 +56,5 @@ fn main() {
   }
 
   _ = ask(office, "STATUS", "STATUS queued 0 held 0 filed {piece_count}")
-  if exec.stop(second_server, :term, 10s) is not :exited(0) {
-    panic("the server didn't stop cleanly")
-  }
+  stop_server(second_server)
 }

@@ -1,0 +1,34 @@
+// What the scripts here use to run the built server and talk to it. The test runner sets PROGRAM.
+import exec
+import net
+import server/listener
+
+pub fn start_server(port: net.Port, settings: List<exec.EnvVar> = []) -> exec.Child {
+  program = Env.get("PROGRAM") else panic("PROGRAM isn't set")
+  command = exec.any_program(program, ["--listen", "127.0.0.1:{port}"])
+  :started(server) = exec.start(command, exec.Start { output: :pipe, error: :inherit, settings })
+    else panic("the server didn't start")
+  if Exec.stream(server, :output)?.next() is none { panic("the server didn't listen") }
+  server
+}
+
+pub fn stop_server(take server: exec.Child) {
+  if exec.stop(server, :term, 10s) is not :exited(0) { panic("the server didn't stop cleanly") }
+}
+
+pub fn reply_to(socket: net.Conn, request: Str) -> Text {
+  var connection = listener.wrap_outgoing(socket.id(), 2m)
+  connection.send("{request}\n")
+  connection.read_line(4_096).utf8_lossy()
+}
+
+// Sends a request, and returns what follows `prefix` in the reply.
+pub fn ask(socket: net.Conn, request: Str, prefix: Str) -> Text {
+  reply = reply_to(socket, request)
+  reply.strip_prefix(prefix) else panic("{request} got {reply}")
+}
+
+pub fn expect_reply(socket: net.Conn, request: Str, expected: Str) {
+  reply = reply_to(socket, request)
+  if reply != expected { panic("{request} got {reply}, and not {expected}") }
+}
