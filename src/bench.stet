@@ -44,6 +44,8 @@ pub type Bench {
     copies_in(@queue, id) == if @is_unfiled(id) { 1 } else { 0 }
   }
 
+  claim @queue.size + @filings.size == @pieces.size
+
   // Only such a piece is held, and a session holds at most one.
   claim every id, _ in @holders { @is_unfiled(id) }
   claim every id, holder in @holders {
@@ -83,13 +85,27 @@ spec fn Bench.keeps_other_holders(self, before: Bench, id: PieceId) -> Bool {
   }
 }
 
-pub fn Bench.new() -> Bench { Bench {} }
+pub fn Bench.new() -> Bench {
+  claim result.ledger().pieces.is_empty()
+
+  Bench {}
+}
 
 // ## Questions
 
-pub fn Bench.piece(self, id: PieceId) -> read Piece? { @pieces.get(id - 1) }
+pub fn Bench.piece(self, id: PieceId) -> read Piece? {
+  claim if id <= @pieces.size { result == @pieces[id - 1] } else { result is none }
+
+  @pieces.get(id - 1)
+}
 
 pub fn Bench.progress(self, id: PieceId) -> Progress {
+  claim match result {
+    :filed(filing) => @filings.get(id) == filing
+    :held(logger) => @holders.get(id) is some(holder) and holder.logger == logger
+    :queued => id > @pieces.size or @is_free(id)
+  }
+
   if @filings.get(id) is some(filing) { return :filed(filing) }
   if @holders.get(id) is some(holder) { :held(holder.logger) } else { :queued }
 }
@@ -109,10 +125,26 @@ pub fn Bench.held_by(self, session: SessionId) -> PieceId? {
 
 // The number of pieces that loggers could take now.
 pub fn Bench.available(self) -> Size {
+  claim never panics
+
+  // So loggers are never left waiting while there's a piece to have.
+  claim every id: PieceId {
+    if @is_free(id) { result > 0 }
+  }
+
+  prove every id, _ in @holders { copies_in(@queue, id) == 1 and @queue.items().has(id) }
+  prove every id: PieceId {
+    if @is_free(id) { copies_in(@queue, id) == 1 and @queue.items().has(id) }
+  }
+
+  proof pigeonhole(@holders.keys(), id => id, @queue.items())
   Size.of(@queue.size - @holders.size) else panic("a piece that's held is in the queue")
 }
 
 pub fn Bench.counts(self) -> Counts {
+  // Every piece is counted once.
+  claim result.queued + result.held + result.filed == @pieces.size
+
   Counts { queued: @available(), held: @holders.size, filed: @filings.size }
 }
 
@@ -138,6 +170,19 @@ pub fn Bench.register(edit self, piece: Piece, save: fn(Change) fails Unsaved) -
 
   // A piece is refused exactly when it overlaps another.
   claim (fails Refusal) == any other in old @pieces { overlaps(other.interval, piece.interval) }
+
+  // The refusal names the shallowest of those.
+  claim every named: PieceId {
+    if fails Refusal.overlap(named) {
+      named <= @pieces.size
+        and overlaps(@pieces[named - 1].interval, piece.interval)
+        and every other in @pieces {
+          if overlaps(other.interval, piece.interval) {
+            @pieces[named - 1].interval.start <= other.interval.start
+          }
+        }
+    }
+  }
 
   if @depths.overlapping(piece.interval) is some(other) { fail Refusal.overlap(other) }
   save(:registered(piece))
@@ -257,6 +302,8 @@ fn Bench.check_unfiled(self, id: PieceId) {
 }
 
 fn Bench.file(edit self, id: PieceId, filing: Filing, save: fn(Change) fails Unsaved) {
+  proved require @is_unfiled(id)
+
   if filing.orientations.size != @pieces[id - 1].structures.size { fail Refusal.count }
   save(:filed(id, filing))
 
@@ -266,6 +313,8 @@ fn Bench.file(edit self, id: PieceId, filing: Filing, save: fn(Change) fails Uns
 }
 
 fn Bench.put_back(edit self, id: PieceId) {
+  proved require @is_unfiled(id)
+
   @holders.swap_remove(id)
   remove_from(edit @queue, id)
   @queue.push_front(id)
@@ -273,11 +322,14 @@ fn Bench.put_back(edit self, id: PieceId) {
 
 // The search is short, since a piece that has been handed out is near the front.
 fn remove_from(edit queue: Deque<PieceId>, id: PieceId) {
+  proved require copies_in(queue, id) == 1
+  claim never panics
   claim every other: PieceId {
     copies_in(queue, other) == copies_in(old queue, other) - if other == id { 1 } else { 0 }
   }
 
-  claim if copies_in(old queue, id) == 1 { queue.items() == all_but((old queue).items(), id) }
+  claim queue.size == old queue.size - 1
+  claim queue.items() == all_but((old queue).items(), id)
 
   var at = 0
   while (queue.get(at) else panic("a piece that isn't filed is in the queue")) != id { at += 1 }
