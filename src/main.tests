@@ -565,6 +565,23 @@ test "a line that's too long closes the connection" {
   })
 }
 
+test "a line may have 4,096 bytes, and no more" {
+  with_server(() => {
+    expect send("rig", "REGISTER 0 100 90 60".pad_end(4_096)) == "OK 1"
+    expect send("rig", "REGISTER 100 200 90 60".pad_end(4_097)) == "BYE long"
+  })
+}
+
+test "a logger that's cut off for a bad line returns its piece" {
+  with_server(() => {
+    register_pieces(2)
+    expect send("ann", "TAKE ann") == piece_line(1)
+    (line, goodbye) = each((copy "HELLO", "ERR unknown"), ("ACK 1".pad_end(5_000), "BYE long"))
+    expect send("ann", line) == goodbye
+    expect send("bo", "TAKE bo") == piece_line(1)
+  })
+}
+
 test "a shutdown doesn't wait for an idle client" {
   with_server(() => {
     expect send("rig", "REGISTER 0 100 90 60") == "OK 1"

@@ -12,7 +12,7 @@ test "an interval has to end deeper than it starts" {
 }
 
 test "a piece's numbers have to be in range" {
-  expect parse("REGISTER -1 5 0 60") fails :range
+  expect parse("REGISTER {each("-1 5", "0 -1")} 0 60") fails :range
   expect parse("REGISTER 0 5 {each("-0.01", "360")} 60") fails :range
   expect parse("REGISTER 0 5 0 {each("-90.01", "90.01")}") fails :range
   expect parse("REGISTER 0 5 0 60 {each("-0.01/0", "90.01/0", "0/-0.01", "0/360")}") fails :range
@@ -46,6 +46,11 @@ test "a piece is named by a number from 1" {
   command = each("ACK", "SHOW", "RESULTS")
   expect parse("{command} 0") fails :range
   expect parse("{command} {each("", "one", "1 2")}") fails :syntax
+}
+
+test "STATUS takes no arguments" {
+  expect parse("STATUS") == :status
+  expect parse("STATUS 1") fails :syntax
 }
 
 test "no line makes the parser panic" (line: List<u8>) {

@@ -37,10 +37,11 @@ stop_server() {
   wait "$pid" || { echo "the server didn't exit cleanly on SIG$1"; exit 1; }
 }
 
-# Starts another server on the same data, and exits with an error unless that exits with $1.
+# Starts another server, and exits with an error unless that exits with $1. Its address is $2, or
+# any free one, and its folder is $3, or the same one.
 expect_exit_code() {
   code=0
-  timeout 30 "$PROGRAM" --listen 127.0.0.1:0 --data data || code=$?
+  timeout 30 "$PROGRAM" --listen "${2:-127.0.0.1:0}" --data "${3:-data}" || code=$?
   [ "$code" = "$1" ] || { echo "the server exited with $code, and not $1"; exit 1; }
 }
 
@@ -51,6 +52,8 @@ expect_reply 'TAKE ann' 'PIECE 1 1000 1450 90.00 60.00 45.00/120.00'
 expect_reply 'ACK 1 -10/35.5' 'OK 1'
 take_four_pieces
 expect_exit_code 3  # The data is in use.
+expect_exit_code 2 nowhere
+expect_exit_code 1 "127.0.0.1:$PORT" other-data  # The port is in use.
 
 kill -9 "$pid"
 wait "$pid" 2> /dev/null || true
