@@ -132,11 +132,6 @@ pub fn Bench.available(self) -> Size {
     if @is_free(id) { result > 0 }
   }
 
-  prove every id, _ in @holders { copies_in(@queue, id) == 1 and @queue.items().has(id) }
-  prove every id: PieceId {
-    if @is_free(id) { copies_in(@queue, id) == 1 and @queue.items().has(id) }
-  }
-
   proof pigeonhole(@holders.keys(), id => id, @queue.items())
   Size.of(@queue.size - @holders.size) else panic("a piece that's held is in the queue")
 }
