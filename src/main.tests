@@ -485,6 +485,22 @@ test "on a full disk, changes are refused and a dropped piece still goes back" {
   })
 }
 
+test "a piece that's dropped on a bad disk keeps its new place, once the disk works again" {
+  with_server(() => {
+    register_pieces(2)
+    for i, name in ["ann", "bo"] { expect send(name, "TAKE {name}") == piece_line(i + 1) }
+    set_disk_fault(each(:full, :error))
+    expect exchange("rig", "{registration(3)}\n", 5s) != "OK 3"
+    close("bo")
+    wait(1m)
+
+    set_disk_fault(:ok)
+    wait(1m)
+    restart(each(Stop.all))
+    expect send("cy", "TAKE cy") == piece_line(2)
+  })
+}
+
 test "nobody hears of a piece before it's on the disk" {
   with_server(() => {
     expect send("ann", "TAKE ann") == ""
