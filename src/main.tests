@@ -37,13 +37,16 @@ fn register_pieces(count: Int) {
   for id in 1..=count { expect send("rig", registration(id)) == "OK {id}" }
 }
 
-fn restart(stop: Stop) {
+fn shut_down(stop: Stop) {
   match stop {
     :sigterm => send_sigterm()
     :kill => kill()
     :power_loss => power_loss()
   }
+}
 
+fn restart(stop: Stop) {
+  shut_down(stop)
   start([])
 }
 
@@ -261,8 +264,19 @@ fn play(step: Step) -> Text {
     :show(id) => send("office", "SHOW {id}")
     :results(id) => send("office", "RESULTS {id}")
     :status => send("office", "STATUS")
+    :fill_disk => {
+      set_disk_fault(:full, optional: true)
+      ""
+    }
+    :free_disk => {
+      set_disk_fault(:ok)
+      wait(5s)  // The log goes on refusing records for a moment.
+      ""
+    }
     :restart(stop) => {
-      restart(stop)
+      shut_down(stop)
+      set_disk_fault(:ok)
+      start([])
       for name in ["rig", "office", "ann", "bo", "cy", "di"] { hang_up(name) }
       ""
     }
@@ -315,6 +329,8 @@ type Attempt =
   | disconnect(Logger)
   | show(piece: Small)
   | results(piece: Small)
+  | fill_disk
+  | free_disk
   | restart(Stop)
 
 fn step_of(attempt: Attempt) -> Step {
@@ -326,6 +342,8 @@ fn step_of(attempt: Attempt) -> Step {
     :disconnect(logger) => :disconnect(logger)
     :show(id) => :show(id)
     :results(id) => :results(id)
+    :fill_disk => :fill_disk
+    :free_disk => :free_disk
     :restart(stop) => :restart(stop)
   }
 }
@@ -350,6 +368,8 @@ type Event =
   | ask(Logger)
   | finish(Logger, Bearing)
   | leave(Logger)
+  | fill_disk
+  | free_disk
   | restart(Stop)
 
 fn steps_of(event: Event, model: Model) -> List<Step> {
@@ -362,7 +382,15 @@ fn steps_of(event: Event, model: Model) -> List<Step> {
       [:acknowledge(logger, id, results), :wait_in_line(logger)]
     }
     :leave(logger) => [:disconnect(logger), :wait_in_line(logger)]
+    :fill_disk => [:fill_disk]
+    :free_disk => [:free_disk]
     :restart(stop) => [Step.restart(stop)] + Logger.all.map(logger => Step.wait_in_line(logger))
+  }
+}
+
+fn play_shift(edit model: Model, events: [Event]) {
+  for event in events {
+    for step in steps_of(event, model) { compare(edit model, step) }
   }
 }
 
@@ -374,10 +402,21 @@ test "through a shift, the server gives out and keeps what the model does" (
     var model = Model {}
     head_start =
       Logger.all.map(logger => Event.ask(logger)) + [Event.drill([(45, 120)]), :drill([])]
-    for event in head_start + events {
-      for step in steps_of(event, model) { compare(edit model, step) }
-    }
+    play_shift(edit model, head_start + events)
+    compare_what_lasts(edit model, stop)
+  })
+}
 
+test "a full disk delays the saving of dropped pieces' places, and loses none of them" (
+  leavers: List<Logger>,
+  later: List<Event>,
+  stop: Stop,
+) {
+  with_server(() => {
+    var model = Model {}
+    head_start = List.filled(5, Event.drill([])) + Logger.all.map(logger => Event.ask(logger))
+    outage = [Event.fill_disk] + leavers.map(logger => Event.leave(logger)) + [:free_disk]
+    play_shift(edit model, head_start + outage + later)
     compare_what_lasts(edit model, stop)
   })
 }

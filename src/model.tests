@@ -21,7 +21,9 @@ pub type Step =
   | show(piece: Size)
   | results(piece: Size)
   | status
-  | restart(Stop)
+  | fill_disk
+  | free_disk
+  | restart(Stop)  // A full disk is freed while the server is down.
 
 pub data Core { start: Int, end: Int, structures: Structures }
 
@@ -29,6 +31,8 @@ pub data Model {
   cores: List<Core> = [],
   queue: List<Int> = [],
   dropped: List<Int> = [],  // The latest is first.
+  is_disk_full: Bool = false,
+  dropped_on_full_disk: Size = 0,
   held: Map<Text, Int> = Map(),
   filed: Map<Int, Text> = Map(),
   line: List<Text> = [],
@@ -48,6 +52,14 @@ pub fn Model.reply_to(edit self, step: Step) -> Text {
     :show(id) => @show(id)
     :results(id) => @results(id)
     :status => "STATUS queued {@queue.size} held {@held.size} filed {@filed.size}"
+    :fill_disk => {
+      @is_disk_full = true
+      ""
+    }
+    :free_disk => {
+      @free_disk()
+      ""
+    }
     :restart(_) => {
       @restart()
       ""
@@ -74,6 +86,7 @@ fn Model.register(edit self, core: Core) -> Text {
     }
   }
 
+  if @is_disk_full { return "ERR disk" }
   @cores.push(core)
   @queue.push(@cores.size)
   "OK {@cores.size}"
@@ -101,6 +114,7 @@ fn Model.acknowledge(edit self, logger: Str, id: Int, results: Results) -> Text 
   if @filed.has(id) { return "ERR filed" }
   if @held.get(logger) != id { return "ERR not_held" }
   if results.size != @cores[id - 1].structures.size { return "ERR count" }
+  if @is_disk_full { return "ERR disk" }
 
   @held.swap_remove(logger)
   angles = results.map(((strike, dip)) => " {(strike + 3 * 360) % 360}.00/{dip}.00")
@@ -113,10 +127,19 @@ fn Model.disconnect(edit self, logger: Str) {
   id = @held.swap_remove(logger) else return
   @queue.insert(0, id)
   @dropped.insert(0, id)
+  if @is_disk_full { @dropped_on_full_disk += 1 }
+}
+
+fn Model.free_disk(edit self) {
+  @is_disk_full = false
+  @dropped_on_full_disk = 0
 }
 
 // Pieces that were ever dropped come first, and then the rest in the order of their registration.
+// A drop is forgotten only if the disk has been full ever since.
 fn Model.restart(edit self) {
+  @dropped.remove_range(0, @dropped_on_full_disk)
+  @free_disk()
   @held.clear()
   @line.clear()
   @queue.clear()
