@@ -27,7 +27,8 @@
 - A piece that's held at a crash, or when a shutdown begins, goes back to the place that it was
   taken from. That's ahead of every piece that was never taken, but may be behind one that was
   dropped later. Leaving during a shutdown doesn't count as dropping a piece.
-- A dropped piece goes to the front even if the disk is full, but a restart then forgets that move.
+- A dropped piece goes to the front even if the disk is full or failing. That move is tried again
+  every second, before each reply and at a shutdown. A restart before it's saved forgets the move.
 - When memory is nearly full, `REGISTER` and `ACK` get `ERR full`, and the logger keeps its piece.
   Questions, taking and dropping still work. A client that there's no room for gets `BYE full`.
 - A logger's name is 1 to 64 ASCII letters, digits, dots, underscores or hyphens. It only labels the

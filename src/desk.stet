@@ -1,10 +1,12 @@
 // The desk is how connections reach the one bench that they share. No other task runs during one of
 // its methods, so each checks and changes the bench in a single step.
+import tasks
 import server/listener
 import server/waiters { Waiters }
 import ./angles { Orientation }
 import ./bench { Bench, Counts, Holder, Progress, SessionId }
 import ./journal
+import ./ledger { Ledger, all_but, moved_to_front }
 import ./piece { Piece, PieceId }
 import ./refusal { Refusal, Unsaved }
 
@@ -14,6 +16,7 @@ const pieces_key = "pieces"
 pub shared port Desk = SharedBench {
   connect,
   disconnect,
+  save_move,
   register,
   held_by,
   hand_out,
@@ -23,22 +26,42 @@ pub shared port Desk = SharedBench {
   counts,
 }
 
-pub type SharedBench { bench: Bench, waiting: Waiters = Waiters.new(), sessions_opened: Int = 0 }
-  // A method saves at most one record, and replaying that record makes the same change again.
+pub type SharedBench {
+  bench: Bench,
+  // Dropped pieces whose moves to the front the disk hasn't taken yet. The latest is first.
+  unsaved_moves: List<PieceId> = [],
+  logged_queue: ProofOnly<List<PieceId>>,
+  waiting: Waiters = Waiters.new(),
+  sessions_opened: Int = 0,
+}
+  // The log lacks nothing but those moves.
+  claim @bench.ledger().queue == moved_to_front(@logged_queue, @unsaved_moves)
+
+  // What `logged` returns changes only by a record, and just as replaying that record would.
   claim every method { journal.save.calls.size <= 1 }
   claim every method {
     every journal.save(change) returned _ {
-      (old @bench).ledger().allows(change)
-        and @bench.ledger() == (old @bench).ledger().after(change)
+      (old self).logged().allows(change) and @logged() == (old self).logged().after(change)
     }
   }
 
-  // Nothing that has to last changes without a record. `disconnect` has a claim of its own.
+  claim every method { journal.save returned _ or @logged() == (old self).logged() }
+
+  // Only a drop, which has claims of its own, changes the bench ahead of the log.
   claim every method except [disconnect] {
-    journal.save returned _ or @bench.ledger() == (old @bench).ledger()
+    @bench.ledger() == (old @bench).ledger() or any journal.save(change) returned _ {
+      @bench.ledger() == (old @bench).ledger().after(change)
+    }
   }
 
-pub fn SharedBench.new(take bench: Bench) -> SharedBench { SharedBench { bench } }
+// What a restart would get back from the log.
+spec fn SharedBench.logged(self) -> Ledger { Ledger { ..@bench.ledger(), queue: @logged_queue } }
+
+pub fn SharedBench.new(take bench: Bench) -> SharedBench {
+  claim result.logged() == bench.ledger()
+
+  SharedBench { logged_queue: proof_only(bench.ledger().queue), bench }
+}
 
 // ## Sessions
 
@@ -55,8 +78,8 @@ fn SharedBench.connect(edit self) -> SessionId {
 fn SharedBench.disconnect(edit self, session: SessionId) {
   // It tries to save any move, and a shutdown makes none.
   claim journal.save called or @bench.ledger() == (old @bench).ledger()
-  claim before journal.save(change) { change is :put_back(id) and (old @bench).holds(session, id) }
   claim if listener.is_stopping returned true { identical(@bench, old @bench) }
+  claim if (old @bench).held_by(session) is none { identical(@bench, old @bench) }
 
   // At any other time the session's piece is at the front and free, whatever the disk does.
   claim every id: PieceId {
@@ -65,15 +88,48 @@ fn SharedBench.disconnect(edit self, session: SessionId) {
     }
   }
 
+  // The move is left unsaved only if the disk refuses it, or has earlier ones to take first.
+  claim if journal.save returned _ { @unsaved_moves.size <= (old @unsaved_moves).size }
+
   // A shutdown ends every session, in no useful order. Their pieces keep their places in the queue,
   // as they would after a crash, and the restart frees them.
   if listener.is_stopping() { return }
 
   id = @bench.disconnect(session) else return
+  proof ledger.dropping_a_piece(@logged_queue, @unsaved_moves, id)
+  @unsaved_moves.retain(moved => moved != id)
+  @unsaved_moves.insert(0, id)
   @wake_next_logger()
+  if not @save_move() { Log.line("can't save yet that piece {id} is at the front") }
+}
 
-  // The piece has to go back even if that can't be saved. A restart then only loses its new place.
-  journal.save(:put_back(id)) catch _ { Log.line("couldn't save that piece {id} is at the front") }
+// ## Saving dropped pieces' moves
+// A dropped piece has to go back even if the disk refuses its record, so that's tried again.
+
+// Saves the earliest move that's unsaved. Returns false if there's none, or the disk refuses it.
+fn SharedBench.save_move(edit self) -> Bool {
+  claim identical(@bench, old @bench)
+
+  // So once there's nothing left to save, a restart would get back just what the bench has.
+  claim result or journal.save failed _ or @logged() == @bench.ledger()
+  claim @unsaved_moves.size == (old @unsaved_moves).size - if result { 1 } else { 0 }
+
+  id = @unsaved_moves.last() else return false
+  journal.save(:put_back(id)) catch _ { return false }
+  _ = @unsaved_moves.pop()
+  proof ledger.saving_a_move(@logged_queue, @unsaved_moves, id)
+  @logged_queue = proof_only([id] + all_but(@logged_queue, id))
+  true
+}
+
+// Saves as many moves as the disk will take.
+pub fn save_moves() {
+  while Desk.save_move() {}
+}
+
+// Runs until it's canceled, so that moves are saved even if no request comes.
+pub fn keep_saving_moves() {
+  while tasks.sleep(1s) is :woke { save_moves() }
 }
 
 // ## Requests
@@ -83,6 +139,7 @@ pub fn SharedBench.register(edit self, piece: Piece) -> PieceId fails Refusal | 
   claim (fails Unsaved) == (journal.save failed _)
 
   id = @bench.register(piece, journal.save)
+  @logged_queue = proof_only(@logged_queue + [id])
   @wake_next_logger()
   id
 }
@@ -100,6 +157,9 @@ pub fn SharedBench.acknowledge(
   claim (fails Unsaved) == (journal.save failed _)
 
   @bench.acknowledge(session, id, orientations, journal.save)
+  proof ledger.filing_a_piece(@logged_queue, @unsaved_moves, id)
+  @unsaved_moves.retain(moved => moved != id)
+  @logged_queue = proof_only(all_but(@logged_queue, id))
 }
 
 pub fn SharedBench.look_up(self, id: PieceId) -> (Piece, Progress)? {

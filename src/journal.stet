@@ -47,7 +47,8 @@ pub fn save(change: Change) fails Unsaved {
 
   if change is not :put_back(_) and not config.has_memory_for_growth() { fail Unsaved.full }
   _ = wal.write(bytes.encode(change)) catch reason {
-    Log.line("can't save a change: {reason}")
+    // A move is tried again until it's saved, and a line for each try would flood the log.
+    if change is not :put_back(_) { Log.line("can't save a change: {reason}") }
     fail Unsaved.disk
   }
 }

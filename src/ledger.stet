@@ -42,3 +42,49 @@ spec fn Ledger.is_unfiled(self, id: PieceId) -> Bool { id <= @pieces.size and no
 pub spec fn all_but(queue: [PieceId], id: PieceId) -> [PieceId] {
   queue.filter(queued => queued != id)
 }
+
+// The queue with `moved` at its front, in that order, and the rest as they were.
+pub spec fn moved_to_front(queue: [PieceId], moved: [PieceId]) -> [PieceId] {
+  moved + not_in(queue, moved)
+}
+
+spec fn not_in(queue: [PieceId], moved: [PieceId]) -> [PieceId] {
+  queue.filter(queued => not moved.has(queued))
+}
+
+// ## What the desk's changes do to such a queue
+
+pub proof fn filing_a_piece(queue: [PieceId], moved: [PieceId], id: PieceId) {
+  claim all_but(moved_to_front(queue, moved), id)
+    == moved_to_front(all_but(queue, id), all_but(moved, id))
+
+  filter_join(moved, not_in(queue, moved), queued => queued != id)
+  leaving_out(queue, moved, id)
+}
+
+pub proof fn dropping_a_piece(queue: [PieceId], moved: [PieceId], id: PieceId) {
+  claim [id] + all_but(moved_to_front(queue, moved), id)
+    == moved_to_front(queue, [id] + all_but(moved, id))
+
+  filter_join(moved, not_in(queue, moved), queued => queued != id)
+  leaving_out(queue, moved, id)
+}
+
+pub proof fn saving_a_move(queue: [PieceId], moved: [PieceId], id: PieceId) {
+  require not moved.has(id)
+  claim moved_to_front(queue, moved + [id]) == moved_to_front([id] + all_but(queue, id), moved)
+
+  filter_join([id], all_but(queue, id), queued => not moved.has(queued))
+  leaving_out(queue, moved, id)
+}
+
+// Leaving out both `moved` and `id` gives the same queue, whichever way it's done.
+proof fn leaving_out(queue: [PieceId], moved: [PieceId], id: PieceId) {
+  spec rest = not_in(queue, moved + [id])
+  claim rest == not_in(queue, [id] + all_but(moved, id))
+  claim rest == all_but(not_in(queue, moved), id)
+  claim rest == not_in(all_but(queue, id), moved)
+  claim rest == not_in(all_but(queue, id), all_but(moved, id))
+
+  if queue.size > 0 { leaving_out(queue[..queue.size - 1], moved, id) }
+}

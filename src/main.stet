@@ -18,7 +18,7 @@ claim never uses wal.write except [journal.save]
 claim never uses journal.save except [
   SharedBench.register,
   SharedBench.acknowledge,
-  SharedBench.disconnect,
+  SharedBench.save_move,
 ]
 
 // Nothing is replayed once the log is open.
@@ -37,8 +37,10 @@ fn serve(address: net.Address) {
     port => Console.line("listening on {address.line_with_port(port)}"),
     connection => talk.handle_connection(edit connection),
     talk.send_goodbye,
+    background: desk.keep_saving_moves,
   )
   if not has_listened { tasks.quit(1) }
+  desk.save_moves()  // The log is about to close.
 }
 
 // The exit code is 2 for a bad option, 3 if the data is in use, 4 if it's damaged, and 1 for any

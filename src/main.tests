@@ -540,6 +540,39 @@ test "a piece that's dropped on a bad disk keeps its new place, once the disk wo
   })
 }
 
+test "a dropped piece's place is saved by the next reply or a shutdown, with no time to spare" {
+  with_server(() => {
+    register_pieces(2)
+    for i, name in ["ann", "bo"] { expect send(name, "TAKE {name}") == piece_line(i + 1) }
+    set_disk_fault(:full)
+    close("bo")
+    wait(10ms)
+
+    set_disk_fault(:ok)
+    wait(200ms)
+    stop = each(Stop.all)
+    if stop is not :sigterm { expect send("rig", registration(3)) == "OK 3" }
+    restart(stop)
+    expect send("cy", "TAKE cy") == piece_line(2)
+  })
+}
+
+test "a piece that's filed before its move is saved leaves a log that opens" {
+  with_server(() => {
+    register_pieces(1)
+    expect send("ann", "TAKE ann") == piece_line(1)
+    set_disk_fault(:full)
+    close("ann")
+    expect send("bo", "TAKE bo") == piece_line(1)
+
+    set_disk_fault(:ok)
+    wait(200ms)
+    expect send("bo", "ACK 1 10/20") == "OK 1"
+    restart(:sigterm)
+    expect send("office", "RESULTS 1") == "FILED 1 bo 10.00/20.00"
+  })
+}
+
 test "nobody hears of a piece before it's on the disk" {
   with_server(() => {
     expect send("ann", "TAKE ann") == ""

@@ -44,6 +44,8 @@ pub fn handle_connection(edit connection: listener.Connection) {
       }
     }
 
+    desk.save_moves()
+
     // Even a question or a refusal may have seen a change that a power failure could still undo.
     if not journal.wait_until_durable() { return connection.send("BYE disk\n") }
     connection.send("{reply}\n")
