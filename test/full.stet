@@ -1,6 +1,7 @@
 // Runs the built server with little memory, and fills it with connections and then with data. A
 // simulated server has no memory limit, so only a script can do this. The test runner sets PORT.
 import exec
+import io
 import net
 import settings
 import tasks
@@ -112,8 +113,24 @@ fn fill_with_data(port: net.Port) {
   stop_server(larger_server)
 }
 
+// A server that's full of data still has room for everyone that it lets in.
+fn fill_with_both(port: net.Port) {
+  io.remove_tree("data")
+  server = start_server(port, small_memory())
+  (ann, rig) = (connect(port), connect(port))
+  expect_reply(rig, registration(1), "OK 1")
+  _ = ask(ann, "TAKE ann", "PIECE 1 ")
+  _ = register_until_full(rig, 2)
+
+  crowd = crowd_in(port)
+  for socket in crowd { expect_reply(socket, "RESULTS 1", "HELD 1 ann") }
+  expect_reply(ann, "RESULTS 1", "HELD 1 ann")
+  stop_server(server)
+}
+
 fn main() {
   port = settings.port("PORT") else panic("PORT isn't set")
   fill_with_connections(port)
   fill_with_data(port)
+  fill_with_both(port)
 }
