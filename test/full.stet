@@ -5,6 +5,7 @@ import io
 import net
 import settings
 import tasks
+import server/listener
 import ./client { ask, expect_reply, reply_to, start_server, stop_server }
 
 // Each of these is several times what fits in `small_memory`.
@@ -29,14 +30,16 @@ fn wait_until<E>(is_done: fn() -> Bool fails E, what: Str) {
   panic("it never happened that {what}")
 }
 
-// Returns the connections that the server took before it turned one away.
-fn crowd_in(port: net.Port) -> List<net.Conn> {
+// Returns the connections that the server took before it turned one away. Each goes on to send
+// `opening`, and doesn't wait for a reply to that.
+fn crowd_in(port: net.Port, opening: Str = "") -> List<net.Conn> {
   var crowd = List<net.Conn>()
   for _ in 0..too_many_connections {
     socket = connect(port)
     reply = reply_to(socket, "RESULTS 1")
     if reply == "BYE full" { return crowd }
     if reply != "HELD 1 ann" { panic("a newcomer got {reply}") }
+    socket.add(opening)
     crowd.push(socket)
   }
 
@@ -113,24 +116,80 @@ fn fill_with_data(port: net.Port) {
   stop_server(larger_server)
 }
 
-// A server that's full of data still has room for everyone that it lets in.
-fn fill_with_both(port: net.Port) {
+// ## Data and connections together
+
+// The ways in which a client can make the server hold memory for it.
+fn openings() -> List<Text> {
+  long_request = "{"STATUS".pad_end(4_096)}\n"
+  [
+    "",
+    " ".repeat(4_000),
+    "ACK 1{" 1/1".repeat(1_000)}\n",
+    "TAKE bo\n",
+    "TAKE bo\n{long_request.repeat(16)}",
+  ]
+}
+
+// Passes over any replies, and returns the reason in the server's last line.
+fn read_goodbye(socket: net.Conn) -> Text {
+  var connection = listener.wrap_outgoing(socket.id(), 2m)
+  loop {
+    line = connection.read_line(4_096).utf8_lossy()
+    if line.strip_prefix("BYE ") is some(reason) { return reason }
+  }
+}
+
+// Everyone that the server lets in is served until it stops. This starts with piece 1 at the front.
+fn crowd_in_on_data(port: net.Port, opening: Str) {
+  server = start_server(port, small_memory())
+  ann = connect(port)
+  _ = ask(ann, "TAKE ann", "PIECE 1 ")
+
+  crowd = crowd_in(port, opening)
+  if crowd.size < 100 { panic("only {crowd.size} clients were let in") }
+  expect_reply(ann, "RESULTS 1", "HELD 1 ann")
+
+  stop_server(server)
+
+  // When memory is short, the listener sends away clients that have stalled partway through a line.
+  has_stalled = not opening.is_empty() and not opening.ends_with("\n")
+  for socket in crowd {
+    reason = read_goodbye(socket)
+    if reason != "stopping" and not (has_stalled and reason == "full") { panic("BYE {reason}") }
+  }
+}
+
+// Files each piece as it's registered, so that the queue is left with none to spare.
+fn work_until_full(bo: net.Conn, first: Int) {
+  for id in first..too_many_pieces {
+    for request in [registration(id), "TAKE bo 0", "ACK {id}{angles()}"] {
+      if reply_to(bo, request) == "ERR full" { return }
+    }
+  }
+
+  panic("nothing was refused")
+}
+
+// A server that's full of data still has room for its clients, whether they take pieces or wait.
+fn fill_with_both(port: net.Port, are_pieces_filed: Bool) {
   io.remove_tree("data")
   server = start_server(port, small_memory())
-  (ann, rig) = (connect(port), connect(port))
-  expect_reply(rig, registration(1), "OK 1")
+  (ann, bo) = (connect(port), connect(port))
+  expect_reply(bo, registration(1), "OK 1")
   _ = ask(ann, "TAKE ann", "PIECE 1 ")
-  _ = register_until_full(rig, 2)
+  if are_pieces_filed { work_until_full(bo, 2) } else { _ = register_until_full(bo, 2) }
 
   crowd = crowd_in(port)
   for socket in crowd { expect_reply(socket, "RESULTS 1", "HELD 1 ann") }
   expect_reply(ann, "RESULTS 1", "HELD 1 ann")
   stop_server(server)
+
+  for opening in openings() { crowd_in_on_data(port, opening) }
 }
 
 fn main() {
   port = settings.port("PORT") else panic("PORT isn't set")
   fill_with_connections(port)
   fill_with_data(port)
-  fill_with_both(port)
+  for are_pieces_filed in [false, true] { fill_with_both(port, are_pieces_filed) }
 }
