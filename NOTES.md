@@ -30,7 +30,9 @@
 - A dropped piece goes to the front even if the disk is full or failing. That move is tried again
   every second, before each reply and at a shutdown. A restart before it's saved forgets the move.
 - When memory is nearly full, `REGISTER` and `ACK` get `ERR full`, and the logger keeps its piece.
-  Questions, taking and dropping still work. A client that there's no room for gets `BYE full`.
+  Questions, taking and dropping still work, but a client that stalls in a line may get `BYE full`.
+- There's room for four connections for each MB of the server's memory, which `STET_MEMORY` sets, or
+  fewer if it runs short of file descriptors. A client that there's no room for gets `BYE full`.
 - A logger's name is 1 to 64 ASCII letters, digits, dots, underscores or hyphens. It only labels the
   results. A piece belongs to its connection, so a logger that reconnects has to take it again.
 - A logger that closes just its sending side has disconnected.

@@ -13,6 +13,9 @@ import ./refusal { Refusal, Unsaved }
 // All loggers wait in one line, which has this key.
 const pieces_key = "pieces"
 
+// By default, a waiter could hold several times the memory that `talk.options` allows for.
+const wait_options = waiters.WaitOptions { read_ahead_bytes: 4_096 }
+
 pub shared port Desk = SharedBench {
   connect,
   disconnect,
@@ -183,7 +186,7 @@ pub fn wait_for_piece(
     edit connection,
     [pieces_key],
     timeout,
-    waiters.WaitOptions {},
+    wait_options,
     query => Desk.answer_waiter(query),
     _ => Desk.hand_out(holder),
   )

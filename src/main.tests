@@ -170,6 +170,16 @@ test "part of a line that's sent behind a TAKE doesn't cut the wait short" {
   })
 }
 
+test "a waiter that leaves with many requests unread doesn't hold up the next in line" {
+  with_server(() => {
+    expect exchange("ann", "TAKE ann\n{"STATUS\n".repeat(3_000)}") == ""
+    expect send("bo", "TAKE bo") == ""
+    close("ann")
+    register_pieces(1)
+    expect receive("bo") == piece_line(1)
+  })
+}
+
 test "a logger that leaves its replies unread for a minute loses its piece" {
   with_server(() => {
     expect send("rig", "REGISTER 0 450 90 60{" 45/120".repeat(100)}") == "OK 1"

@@ -18,6 +18,9 @@ pub const options: listener.Options = listener.Options {
   write_timeout: 1m,
   shutdown_timeout: 4s,
   files_per_connection: 0,
+  // The listener shares out half of the memory by this, but the data may take 70%. A connection
+  // uses about a sixth of it, so all of them fit in what the data leaves.
+  memory_per_connection: 128 << 10,
   limits: tasks.Limits { cpu: :per_slice(10s), memory: (1 << 20) + 16 * max_line_size },
 }
 
