@@ -139,6 +139,7 @@ pub fn Bench.available(self) -> Size {
 pub fn Bench.counts(self) -> Counts {
   // Every piece is counted once.
   claim result.queued + result.held + result.filed == @pieces.size
+  claim result.held == @holders.size and result.filed == @filings.size
 
   Counts { queued: @available(), held: @holders.size, filed: @filings.size }
 }

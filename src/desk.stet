@@ -159,6 +159,11 @@ pub fn SharedBench.acknowledge(
 
   claim (fails Unsaved) == (journal.save failed _)
 
+  // It's refused unless this very session holds the piece and has a result for each structure.
+  claim (fails Refusal)
+    == not ((old @bench).holds(session, id)
+      and orientations.size == @bench.ledger().pieces[id - 1].structures.size)
+
   @bench.acknowledge(session, id, orientations, journal.save)
   proof ledger.filing_a_piece(@logged_queue, @unsaved_moves, id)
   @unsaved_moves.retain(moved => moved != id)
@@ -166,6 +171,12 @@ pub fn SharedBench.acknowledge(
 }
 
 pub fn SharedBench.look_up(self, id: PieceId) -> (Piece, Progress)? {
+  claim if result is some((piece, progress)) {
+    @bench.piece(id) == piece and progress == @bench.progress(id)
+  } else {
+    @bench.piece(id) is none
+  }
+
   (try @bench.piece(id), @bench.progress(id))
 }
 
@@ -195,6 +206,14 @@ pub fn wait_for_piece(
 fn SharedBench.held_by(self, session: SessionId) -> PieceId? { @bench.held_by(session) }
 
 fn SharedBench.hand_out(edit self, holder: Holder) -> (PieceId, Piece)? {
+  // The logger is shown the piece that it now holds, which nobody had.
+  claim if result is some((id, piece)) {
+    (old @bench).is_free(id) and @bench.holds(holder.session, id) and @bench.piece(id) == piece
+  }
+
+  // Nor does it come to hold a piece without being told.
+  claim if result is none { identical(@bench, old @bench) }
+
   id = try @bench.hand_out(holder)
   (id, @bench.piece(id) else panic("only registered pieces are handed out"))
 }
