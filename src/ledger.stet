@@ -58,7 +58,6 @@ pub proof fn filing_a_piece(queue: [PieceId], moved: [PieceId], id: PieceId) {
   claim all_but(moved_to_front(queue, moved), id)
     == moved_to_front(all_but(queue, id), all_but(moved, id))
 
-  filter_join(moved, not_in(queue, moved), queued => queued != id)
   leaving_out(queue, moved, id)
 }
 
@@ -66,7 +65,6 @@ pub proof fn dropping_a_piece(queue: [PieceId], moved: [PieceId], id: PieceId) {
   claim [id] + all_but(moved_to_front(queue, moved), id)
     == moved_to_front(queue, [id] + all_but(moved, id))
 
-  filter_join(moved, not_in(queue, moved), queued => queued != id)
   leaving_out(queue, moved, id)
 }
 
@@ -74,7 +72,6 @@ pub proof fn saving_a_move(queue: [PieceId], moved: [PieceId], id: PieceId) {
   require not moved.has(id)
   claim moved_to_front(queue, moved + [id]) == moved_to_front([id] + all_but(queue, id), moved)
 
-  filter_join([id], all_but(queue, id), queued => not moved.has(queued))
   leaving_out(queue, moved, id)
 }
 
