@@ -12,6 +12,16 @@
 - **Which conventions do the angles follow?** The spec gives none. Plunge is positive downward,
   beta is clockwise from the bottom of the hole, and strike follows the right-hand rule. Many mines
   write a downward hole as negative, and would have to change that sign.
+- **Should a typing slip cost a logger its piece?** A blank line or a lower-case command gets
+  `ERR unknown` and ends the connection, in case the client speaks another protocol. The bench could
+  pass over blank lines, and keep a connection that has already sent a good request.
+- **Should room be kept for results?** Registered pieces can fill the memory, and then none of them
+  can be filed until the server is given more. 100 MB holds about 450,000 pieces with 3 structures,
+  or 37,000 with 100. The bench could refuse pieces sooner, and so hold about half as many unfiled.
+- **Should questions be answered while the disk can't be synced?** Every request then gets
+  `BYE disk`, even `RESULTS` and `ORIENT`, and a logger that asks loses its piece. That also happens
+  after a crash, until the disk has room for a second copy of the log. The bench could answer, at
+  the risk of showing something that a power failure then undoes.
 
 ## Rules that must always hold
 1. No two loggers have the same piece at the same time, and nobody is given a piece that's filed.
