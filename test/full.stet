@@ -30,16 +30,14 @@ fn wait_until<E>(is_done: fn() -> Bool fails E, what: Str) {
   panic("it never happened that {what}")
 }
 
-// Returns the connections that the server took before it turned one away. Each goes on to send
-// `opening`, and doesn't wait for a reply to that.
-fn crowd_in(port: net.Port, opening: Str = "") -> List<net.Conn> {
+// Returns the connections that the server took before it turned one away.
+fn crowd_in(port: net.Port) -> List<net.Conn> {
   var crowd = List<net.Conn>()
   for _ in 0..too_many_connections {
     socket = connect(port)
     reply = reply_to(socket, "RESULTS 1")
     if reply == "BYE full" { return crowd }
     if reply != "HELD 1 ann" { panic("a newcomer got {reply}") }
-    socket.add(opening)
     crowd.push(socket)
   }
 
@@ -145,8 +143,9 @@ fn crowd_in_on_data(port: net.Port, opening: Str) {
   ann = connect(port)
   _ = ask(ann, "TAKE ann", "PIECE 1 ")
 
-  crowd = crowd_in(port, opening)
+  crowd = crowd_in(port)
   if crowd.size < 100 { panic("only {crowd.size} clients were let in") }
+  for socket in crowd { socket.add(opening) }
   expect_reply(ann, "RESULTS 1", "HELD 1 ann")
 
   stop_server(server)
