@@ -1,27 +1,7 @@
 # Notes
 
 ## Open questions about the spec
-- **Is there more than one borehole?** The spec names no borehole, and says that intervals never
-  overlap. So a bench serves one borehole, and a second borehole needs a second bench.
-- **Is "below" deeper, or a smaller number?** It's taken as deeper, so an interval's end has to be
-  a larger depth than its start.
-- **Are acknowledging and returning results two steps?** They're taken as one, so that no piece can
-  be acknowledged and still lack its results.
-- **Should the bench check a logger's working?** The spec has the logger work out strike and dip,
-  so the bench files any results that are in range, and doesn't compare them with the angles.
-- **Which conventions do the angles follow?** The spec gives none. Plunge is positive downward,
-  beta is clockwise from the bottom of the hole, and strike follows the right-hand rule. Many mines
-  write a downward hole as negative, and would have to change that sign.
-- **Should a typing slip cost a logger its piece?** A blank line or a lower-case command gets
-  `ERR unknown` and ends the connection, in case the client speaks another protocol. The bench could
-  pass over blank lines, and keep a connection that has already sent a good request.
-- **Should room be kept for results?** Registered pieces can fill the memory, and then none of them
-  can be filed until the server is given more. 100 MB holds about 450,000 pieces with 3 structures,
-  or 37,000 with 100. The bench could refuse pieces sooner, and so hold about half as many unfiled.
-- **Should questions be answered while the disk can't be synced?** Every request then gets
-  `BYE disk`, even `RESULTS` and `ORIENT`, and a logger that asks loses its piece. That also happens
-  after a crash, until the disk has room for a second copy of the log. The bench could answer, at
-  the risk of showing something that a power failure then undoes.
+None.
 
 ## Rules that must always hold
 1. No two loggers have the same piece at the same time, and nobody is given a piece that's filed.
@@ -30,22 +10,42 @@
 4. Registered depth intervals never overlap, and each ends deeper than it starts.
 5. Every dip is from 0 to 90 degrees, and every strike is from 0 up to, but not including, 360.
 6. Whatever the bench has confirmed is still there after a restart, with the queue in the same order.
+7. While the disk works, no line within the length limit, whatever is in it, takes a piece from its
+   logger, except an `ACK` that files it.
+8. A connection whose first line that isn't blank is no command changes nothing, whatever it sends
+   next.
 
 ## Other rules
+- A blank line is empty, or has only spaces, tabs and carriage returns. It gets no reply and changes
+  nothing, but that it starts the hour of silence afresh.
+- A connection is established once it has had a reply that doesn't begin with `ERR`, even `NONE`.
+  A line that isn't a command gets `ERR unknown`, and ends only a connection that isn't established.
+  A command in lower case isn't a command, and nor is a line that isn't UTF-8.
+- Lines that are sent during a `TAKE` are dealt with in order after its reply, and don't affect the
+  logger's place in line.
+- A bench serves one borehole, so a second borehole needs a second bench.
+- The bench files any results that are in range, and doesn't compare them with the piece's angles.
 - One piece may start where another ends. Pieces may leave gaps, and be registered in any order.
 - A piece can't be corrected or removed. Every piece stays in memory, and the log only grows.
 - A piece that's held at a crash, or when a shutdown begins, goes back to the place that it was
   taken from. That's ahead of every piece that was never taken, but may be behind one that was
   dropped later. Leaving during a shutdown doesn't count as dropping a piece.
 - A dropped piece goes to the front even if the disk is full or failing. That move is tried again
-  every second, before each reply and at a shutdown. A restart before it's saved forgets the move.
+  every second, before each reply to a command and at a shutdown. A restart before it's saved
+  forgets the move.
+- While the disk can't be synced, every command gets `BYE disk`, even `RESULTS` and `ORIENT`, and a
+  logger that sends one loses its piece. That also happens after a crash, until the disk has room
+  for a second copy of the log. Blank lines and `ERR unknown` don't depend on the disk.
 - When memory is nearly full, `REGISTER` and `ACK` get `ERR full`, and the logger keeps its piece.
   Questions, taking and dropping still work, but a client that stalls in a line may get `BYE full`.
+- No room is kept for results, so registered pieces can fill the memory, and then none can be filed
+  until there's more. 100 MB holds about 450,000 pieces with 3 structures, or 37,000 with 100.
 - There's room for four connections for each MB of the server's memory, which `STET_MEMORY` sets, or
   fewer if it runs short of file descriptors. A client that there's no room for gets `BYE full`.
 - A logger's name is 1 to 64 ASCII letters, digits, dots, underscores or hyphens. It only labels the
   results. A piece belongs to its connection, so a logger that reconnects has to take it again.
 - A logger that closes just its sending side has disconnected.
+- A hole that points down has a positive plunge, though many mines write it as negative.
 - An angle that's finer than a hundredth of a degree is refused, and so is a trend or a beta of 360.
 - `ORIENT` rounds to the nearest hundredth. It gives a level plane a strike of 0, and a vertical
   plane the strike that's under 180. In a vertical hole, the bottom-of-hole line is the side that's
