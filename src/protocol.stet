@@ -15,6 +15,9 @@ pub type Request =
 
 // ## Requests
 
+// A blank line isn't a request. `Str.is_blank` would take other kinds of space too.
+pub fn is_blank(line: [u8]) -> Bool { line.all(byte => byte is ' ' | '\t' | '\r') }
+
 pub fn parse(line: [u8]) -> Request {
   words = (line.utf8() else fail Refusal.unknown).words().list()
   command = words.first() else fail Refusal.unknown

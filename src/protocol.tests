@@ -53,6 +53,13 @@ test "STATUS takes no arguments" {
   expect parse("STATUS 1") fails :syntax
 }
 
+test "only spaces, tabs and carriage returns make a blank line" {
+  expect is_blank(each("", " ", "\t", "\r", "\r \t\r "))
+
+  // The others are a null, a vertical tab, a form feed and a no-break space.
+  expect not is_blank(" {each("x", "\u{0}", "\u{b}", "\u{c}", "\u{a0}")} ")
+}
+
 test "no line makes the parser panic" (line: List<u8>) {
   _ = parse(line) catch _ { return }
 }
