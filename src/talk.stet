@@ -34,6 +34,7 @@ pub fn handle_connection(edit connection: listener.Connection) {
   }
 
   session = Session.open()
+  var is_established = false
   loop {
     connection.mark_idle()  // A shutdown doesn't wait for a connection that is between requests.
     line = connection.read_line(max_line_size)
@@ -41,8 +42,15 @@ pub fn handle_connection(edit connection: listener.Connection) {
 
     reply = respond(edit connection, session, protocol.parse(line)) catch e {
       match e {
-        // The client may be speaking another protocol, so its later lines mustn't run as commands.
-        Refusal(:unknown) => return connection.send("{protocol.format_refusal(:unknown)}\n")
+        // This reply says nothing of the bench, so it doesn't wait for the disk.
+        Refusal(:unknown) => {
+          connection.send("{protocol.format_refusal(:unknown)}\n")
+
+          // A stranger may be speaking another protocol, so its later lines mustn't run.
+          if not is_established { return }
+          connection.flush()
+          continue
+        }
         Refusal(refusal) => protocol.format_refusal(refusal)
         Unsaved(reason) => "ERR {reason.name}"
         listener.EndReason(reason) => fail reason
@@ -55,6 +63,7 @@ pub fn handle_connection(edit connection: listener.Connection) {
     if not journal.wait_until_durable() { return connection.send("BYE disk\n") }
     connection.send("{reply}\n")
     connection.flush()  // The next request may wait, for a piece or for the disk.
+    if not reply.starts_with("ERR") { is_established = true }
   }
 }
 
