@@ -5,6 +5,7 @@ import server/scenarios {
   checkpoint, close, kill, power_loss, send_sigterm, set_disk_fault, start, wait, write_bytes,
   write_bytes_until,
 }
+import ./angles { Degrees }
 import ./model { Bearing, Logger, Model, Results, Step, Stop, Structures }
 
 with scenarios
@@ -271,6 +272,8 @@ fn play(step: Step) -> Text {
       hang_up(logger.name)
       ""
     }
+    :press_enter(logger) => send(logger.name, "")
+    :mistype(logger) => mistype(logger.name)
     :show(id) => send("office", "SHOW {id}")
     :results(id) => send("office", "RESULTS {id}")
     :status => send("office", "STATUS")
@@ -291,6 +294,14 @@ fn play(step: Step) -> Text {
       ""
     }
   }
+}
+
+fn mistype(connection: Str) -> Text {
+  reply = write_bytes(connection, "take {connection}\n", 1s)
+  text = reply.bytes().utf8_lossy().trim_end()
+  if not reply.is_closed() { return text }
+  close(connection)
+  "{text}, and closed"
 }
 
 fn hang_up(connection: Str) {
@@ -337,6 +348,8 @@ type Attempt =
   | wait_in_line(Logger)
   | acknowledge(Logger, piece: Small, Results)
   | disconnect(Logger)
+  | press_enter(Logger)
+  | mistype(Logger)
   | show(piece: Small)
   | results(piece: Small)
   | fill_disk
@@ -350,6 +363,8 @@ fn step_of(attempt: Attempt) -> Step {
     :wait_in_line(logger) => :wait_in_line(logger)
     :acknowledge(logger, id, results) => :acknowledge(logger, id, results)
     :disconnect(logger) => :disconnect(logger)
+    :press_enter(logger) => :press_enter(logger)
+    :mistype(logger) => :mistype(logger)
     :show(id) => :show(id)
     :results(id) => :results(id)
     :fill_disk => :fill_disk
@@ -378,6 +393,7 @@ type Event =
   | ask(Logger)
   | finish(Logger, Bearing)
   | leave(Logger)
+  | fumble(Logger)
   | fill_disk
   | free_disk
   | restart(Stop)
@@ -392,6 +408,7 @@ fn steps_of(event: Event, model: Model) -> List<Step> {
       [:acknowledge(logger, id, results), :wait_in_line(logger)]
     }
     :leave(logger) => [:disconnect(logger), :wait_in_line(logger)]
+    :fumble(logger) => [:press_enter(logger), :mistype(logger)]
     :fill_disk => [:fill_disk]
     :free_disk => [:free_disk]
     :restart(stop) => [Step.restart(stop)] + Logger.all.map(logger => Step.wait_in_line(logger))
@@ -437,6 +454,7 @@ test "loggers that work at the same time get distinct pieces, as if they had tak
     [:take_next(:ann), :acknowledge(:ann, 1, []), :take_next(:ann), :acknowledge(:ann, 2, [])],
     [:take_next(:bo), :disconnect(:bo), :take_next(:bo), :acknowledge(:bo, 1, [])],
     [:take_next(:cy), :acknowledge(:cy, 2, []), :disconnect(:cy), :take_next(:cy)],
+    [:mistype(:di), :take_next(:di), :mistype(:di), :acknowledge(:di, 1, [])],
   ]
 
   with_server(() => {
@@ -817,6 +835,52 @@ test "a refused request doesn't establish a connection" {
       each(("SHOW 9", "ERR missing"), ("TAKE", "ERR syntax"), ("REGISTER 0 10 0 0", "ERR disk"))
     expect send("stranger", request) == refusal
     expect_cut_off("stranger", "status")
+  })
+}
+
+// Random bytes are seldom a command, so these lines also start with one, and have extreme numbers.
+const commands: List<Text> = ["", "REGISTER", "TAKE", "ORIENT", "ACK", "SHOW", "RESULTS", "STATUS"]
+
+type Word = small(Small) | number(Int) | angle(Degrees) | pair(Degrees, Degrees) | noise(List<u8>)
+
+fn line_of(command: Str, words: [Word]) -> List<u8> {
+  var line = copy command.bytes
+  for word in words {
+    line.extend(match word {
+      :small(number) => concat([" {number}"])
+      :number(number) => concat([" {number}"])
+      :angle(angle) => concat([" {angle}"])
+      :pair(first, second) => concat([" {first}/{second}"])
+      :noise(bytes) => bytes.filter(byte => byte != '\n')
+    })
+  }
+
+  line.truncate(4_096)
+  line
+}
+
+test "no line takes a piece from its logger, except an ACK that files it" (words: List<Word>) {
+  with_server(() => {
+    give_ann_the_first_piece()
+    for command in commands {
+      reply = write_bytes("ann", concat([line_of(command, words), "\n"]), 1s)
+      if command == "ACK" and reply.bytes() == "OK 1\n" {
+        expect send("ann", "RESULTS 1").starts_with("FILED 1 ann ")
+        return
+      }
+
+      expect send("ann", "RESULTS 1") == "HELD 1 ann"
+    }
+  })
+}
+
+test "a stranger changes nothing, whatever its first line has" (words: List<Word>) {
+  with_server(() => {
+    expect send("rig", first_registration) == "OK 1"
+    opening = concat([each("", " \r\n"), line_of("hello", words)])
+    commands_after = "\nREGISTER 0 10 0 0\nTAKE eve\nACK 1 1/1\n"
+    expect write_bytes("stranger", concat([opening, commands_after]), 1s).is_closed()
+    expect send("rig", "STATUS") == "STATUS queued 1 held 0 filed 0"
   })
 }
 

@@ -18,6 +18,8 @@ pub type Step =
   | wait_in_line(Logger)
   | acknowledge(Logger, piece: Size, Results)
   | disconnect(Logger)
+  | press_enter(Logger)
+  | mistype(Logger)
   | show(piece: Size)
   | results(piece: Size)
   | status
@@ -36,15 +38,19 @@ pub data Model {
   held: Map<Text, Int> = Map(),
   filed: Map<Int, Text> = Map(),
   line: List<Text> = [],
+  established: List<Text> = [],
+  unread_slips: List<Text> = [],  // A waiting logger is here once for each line that it mistyped.
 }
 
 // Takes the step, and returns the reply that the server should give.
 pub fn Model.reply_to(edit self, step: Step) -> Text {
   match step {
     :register(start, end, structures) => @register(Core { start, end, structures })
-    :take_next(logger) => @take_next(logger.name)
+    :take_next(logger) => @tell(logger.name, @take_next(logger.name))
     :wait_in_line(logger) => @wait_in_line(logger.name)
-    :acknowledge(logger, id, results) => @acknowledge(logger.name, id, results)
+    :acknowledge(logger, id, results) => @tell(logger.name, @acknowledge(logger.name, id, results))
+    :press_enter(_) => ""
+    :mistype(logger) => @mistype(logger.name)
     :disconnect(logger) => {
       @disconnect(logger.name)
       ""
@@ -72,10 +78,27 @@ pub fn Model.serve_line(edit self) -> Map<Text, Text> {
   var sent = Map<Text, Text>()
   while not @line.is_empty() and not @queue.is_empty() {
     logger = @line.remove(0)
-    sent[logger] = @take_next(logger)
+    piece = @tell(logger, @take_next(logger))
+    sent[logger] = piece + "\nERR unknown".repeat(@unread_slips.count(name => name == logger))
+    @unread_slips.retain(name => name != logger)
   }
 
   sent
+}
+
+// Notes whether the reply establishes the logger's connection, and returns it.
+fn Model.tell(edit self, logger: Str, reply: Str) -> Text {
+  if not reply.starts_with("ERR") { @established.push_unique(logger) }
+  reply
+}
+
+fn Model.mistype(edit self, logger: Str) -> Text {
+  if @line.has(logger) {
+    @unread_slips.push(logger)
+    return ""
+  }
+
+  if @established.has(logger) { "ERR unknown" } else { "ERR unknown, and closed" }
 }
 
 fn Model.register(edit self, core: Core) -> Text {
@@ -103,7 +126,7 @@ fn Model.take_next(edit self, logger: Str) -> Text {
 
 fn Model.wait_in_line(edit self, logger: Str) -> Text {
   reply = @take_next(logger)
-  if reply != "NONE" { return reply }
+  if reply != "NONE" { return @tell(logger, reply) }
   @line.push(logger)
   ""
 }
@@ -124,6 +147,8 @@ fn Model.acknowledge(edit self, logger: Str, id: Int, results: Results) -> Text 
 
 fn Model.disconnect(edit self, logger: Str) {
   @line.retain(waiting => waiting != logger)
+  @established.retain(name => name != logger)
+  @unread_slips.retain(name => name != logger)
   id = @held.swap_remove(logger) else return
   @queue.insert(0, id)
   @dropped.insert(0, id)
@@ -142,6 +167,8 @@ fn Model.restart(edit self) {
   @free_disk()
   @held.clear()
   @line.clear()
+  @established.clear()
+  @unread_slips.clear()
   @queue.clear()
   for id in @dropped + List.filled_by(@cores.size, at => at + 1) {
     if not @filed.has(id) { @queue.push_unique(id) }
