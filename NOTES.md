@@ -42,6 +42,8 @@ None.
   until there's more. 100 MB holds about 450,000 pieces with 3 structures, or 37,000 with 100.
 - There's room for four connections for each MB of the server's memory, which `STET_MEMORY` sets, or
   fewer if it runs short of file descriptors. A client that there's no room for gets `BYE full`.
+- A full server makes room for a newcomer by sending away a client that has sent no line, with
+  `BYE full`, or one that has sent only blank lines and then paused for 5 seconds, with `BYE idle`.
 - A logger's name is 1 to 64 ASCII letters, digits, dots, underscores or hyphens. It only labels the
   results. A piece belongs to its connection, so a logger that reconnects has to take it again.
 - A logger that closes just its sending side has disconnected.

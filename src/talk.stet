@@ -35,10 +35,15 @@ pub fn handle_connection(edit connection: listener.Connection) {
 
   session = Session.open()
   var is_established = false
+
+  // A full listener makes room by ending a connection that has sent no line. One that has sent only
+  // blank lines has to give way too.
+  connection.evict_when_full = :any_idle
   loop {
     connection.mark_idle()  // A shutdown doesn't wait for a connection that is between requests.
     line = connection.read_line(max_line_size)
     if protocol.is_blank(line) { continue }
+    connection.evict_when_full = options.evict_when_full
 
     reply = respond(edit connection, session, protocol.parse(line)) catch e {
       match e {

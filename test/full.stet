@@ -64,6 +64,27 @@ fn fill_with_connections(port: net.Port) {
   stop_server(server)
 }
 
+// A blank line doesn't earn a client its place on a full server, or cost a logger its own.
+fn make_room_for_a_newcomer(port: net.Port) {
+  io.remove_tree("data")
+  server = start_server(port, small_memory())
+  (ann, silent, blank) = (connect(port), connect(port), connect(port))
+  expect_reply(ann, registration(1), "OK 1")
+  _ = ask(ann, "TAKE ann", "PIECE 1 ")
+  ann.add("\n")
+  blank.add("\n")
+
+  var crowd = crowd_in(port)
+  _ = tasks.sleep(7s)  // The listener gives a client 5 seconds.
+  crowd.append(crowd_in(port))
+  reasons = (read_goodbye(silent), read_goodbye(blank))
+  if reasons != ("full", "idle") { panic("they were sent away with {reasons}") }
+
+  for socket in crowd { expect_reply(socket, "RESULTS 1", "HELD 1 ann") }
+  expect_reply(ann, "RESULTS 1", "HELD 1 ann")
+  stop_server(server)
+}
+
 // Returns the number that the first piece to be refused would have had.
 fn register_until_full(rig: net.Conn, first: Int) -> Int {
   for id in first..too_many_pieces {
@@ -190,5 +211,6 @@ fn main() {
   port = settings.port("PORT") else panic("PORT isn't set")
   fill_with_connections(port)
   fill_with_data(port)
+  make_room_for_a_newcomer(port)
   for are_pieces_filed in [false, true] { fill_with_both(port, are_pieces_filed) }
 }
