@@ -143,7 +143,7 @@ fn openings() -> List<Text> {
   [
     "",
     " ".repeat(4_000),
-    "ACK 1{" 1/1".repeat(1_000)}\n",
+    "ACK 1{" 1/1".repeat(1_000)}\n\n{"x ".repeat(2_048)}\n",
     "TAKE bo\n",
     "TAKE bo\n{long_request.repeat(16)}",
   ]
