@@ -16,9 +16,15 @@ pub type Request =
 // ## Requests
 
 // A blank line isn't a request. `Str.is_blank` would take other kinds of space too.
-pub fn is_blank(line: [u8]) -> Bool { line.all(byte => byte is ' ' | '\t' | '\r') }
+pub fn is_blank(line: [u8]) -> Bool {
+  claim result == every byte in line { byte == ' ' or byte == '\t' or byte == '\r' }
+
+  line.all(byte => byte is ' ' | '\t' | '\r')
+}
 
 pub fn parse(line: [u8]) -> Request {
+  claim never panics  // A panic would end the connection, and cost its logger a piece.
+
   words = (line.utf8() else fail Refusal.unknown).words().list()
   command = words.first() else fail Refusal.unknown
   arguments = words[1..]
@@ -112,6 +118,8 @@ fn parse_int(word: Str) -> Int { word.to_int() else fail Refusal.syntax }
 // ## Replies
 
 pub fn format_piece(id: PieceId, piece: Piece) -> Text {
+  claim not result.starts_with("ERR")  // So a logger that's given a piece is established.
+
   var line = "PIECE {id} {piece.interval.start} {piece.interval.end} {piece.trend} {piece.plunge}"
   for structure in piece.structures { line.add(" {structure.alpha}/{structure.beta}") }
   line

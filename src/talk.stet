@@ -24,6 +24,10 @@ pub const options: listener.Options = listener.Options {
   limits: tasks.Limits { cpu: :per_slice(10s), memory: (1 << 20) + 16 * max_line_size },
 }
 
+spec fn has_been_established() -> Bool {
+  any listener.Connection.send(_, reply) returned _ { not reply.starts_with("ERR") }
+}
+
 pub fn handle_connection(edit connection: listener.Connection) {
   // No reply is sent until all that its request changed or saw is on the disk.
   claim before listener.Connection.send(_, reply) {
@@ -33,6 +37,39 @@ pub fn handle_connection(edit connection: listener.Connection) {
         and after respond failed _ { journal.wait_until_durable returned true })
   }
 
+  // A blank line is neither run nor answered.
+  claim before protocol.parse(line) { not protocol.is_blank(line) }
+  claim before listener.Connection.send(_, _) {
+    last listener.Connection.read_line(_, _) returned line and not protocol.is_blank(line)
+  }
+
+  // Nothing is read or run after a line that isn't a command, unless the connection is established.
+  claim before listener.Connection.read_line(_, _) {
+    not protocol.parse failed Refusal.unknown or has_been_established()
+  }
+
+  claim before respond(_, _, _) {
+    not protocol.parse failed Refusal.unknown or has_been_established()
+  }
+
+  // It hangs up on an established connection only if the disk can't be synced.
+  claim if succeeds {
+    journal.wait_until_durable returned false or not has_been_established()
+  }
+
+  // So while the disk works, it never hangs up on a logger that was given a piece.
+  claim if succeeds {
+    journal.wait_until_durable returned false or not desk.wait_for_piece returned some(_)
+  }
+
+  // Any other end comes from the listener, as for a line that's too long or a client that has left.
+  claim if fails {
+    listener.Connection.read_line failed _
+      or listener.Connection.send failed _
+      or listener.Connection.flush failed _
+      or desk.wait_for_piece failed listener.EndReason(_)
+  }
+
   session = Session.open()
   var is_established = false
 
@@ -40,6 +77,10 @@ pub fn handle_connection(edit connection: listener.Connection) {
   // blank lines has to give way too.
   connection.evict_when_full = :any_idle
   loop {
+    invariant is_established == has_been_established()
+    invariant is_established or not protocol.parse failed Refusal.unknown
+    invariant is_established or not desk.wait_for_piece returned some(_)
+
     connection.mark_idle()  // A shutdown doesn't wait for a connection that is between requests.
     line = connection.read_line(max_line_size)
     if protocol.is_blank(line) { continue }
