@@ -6,7 +6,7 @@ import server/scenarios {
   write_bytes_until,
 }
 import ./angles { Degrees }
-import ./model { Bearing, Logger, Model, Results, Step, Stop, Structures }
+import ./model { Bearing, Logger, Model, Results, Step, Stop, Structures, Tilt }
 
 with scenarios
 
@@ -839,18 +839,27 @@ test "a refused request doesn't establish a connection" {
 }
 
 // Random bytes are seldom a command, so these lines also start with one, and have extreme numbers.
-const commands: List<Text> = ["", "REGISTER", "TAKE", "ORIENT", "ACK", "SHOW", "RESULTS", "STATUS"]
+const openings: List<Text> = [
+  "", "REGISTER", "TAKE", "ORIENT", "ORIENT 90 60", "SHOW", "RESULTS", "STATUS", "ACK", "ACK 1",
+]
 
-type Word = small(Small) | number(Int) | angle(Degrees) | pair(Degrees, Degrees) | noise(List<u8>)
+type Word =
+  | small(Small)
+  | number(Int)
+  | angle(Degrees)
+  | pair(Degrees, Degrees)
+  | pair_in_range(Tilt, Tilt)
+  | noise(List<u8>)
 
-fn line_of(command: Str, words: [Word]) -> List<u8> {
-  var line = copy command.bytes
+fn line_of(opening: Str, words: [Word]) -> List<u8> {
+  var line = copy opening.bytes
   for word in words {
     line.extend(match word {
       :small(number) => concat([" {number}"])
       :number(number) => concat([" {number}"])
       :angle(angle) => concat([" {angle}"])
       :pair(first, second) => concat([" {first}/{second}"])
+      :pair_in_range(first, second) => concat([" {first}/{second}"])
       :noise(bytes) => bytes.filter(byte => byte != '\n')
     })
   }
@@ -862,9 +871,9 @@ fn line_of(command: Str, words: [Word]) -> List<u8> {
 test "no line takes a piece from its logger, except an ACK that files it" (words: List<Word>) {
   with_server(() => {
     give_ann_the_first_piece()
-    for command in commands {
-      reply = write_bytes("ann", concat([line_of(command, words), "\n"]), 1s)
-      if command == "ACK" and reply.bytes() == "OK 1\n" {
+    for opening in openings {
+      reply = write_bytes("ann", concat([line_of(opening, words), "\n"]), 1s)
+      if opening.starts_with("ACK") and reply.bytes() == "OK 1\n" {
         expect send("ann", "RESULTS 1").starts_with("FILED 1 ann ")
         return
       }
