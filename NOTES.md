@@ -6,14 +6,19 @@ None.
 ## Rules that must always hold
 1. No two loggers have the same piece at the same time, and nobody is given a piece that's filed.
 2. A piece's results are filed once, by the logger that has it and acknowledges it, and never change.
-3. No piece is lost. If its logger disconnects before acknowledging it, it's the next one given out.
-4. Registered depth intervals never overlap, and each ends deeper than it starts.
+3. No piece is lost, though one may be withdrawn. If its logger disconnects while holding it, it's
+   the next one given out.
+4. Pieces that aren't withdrawn never overlap, and every piece ends deeper than it starts.
 5. Every dip is from 0 to 90 degrees, and every strike is from 0 up to, but not including, 360.
 6. Whatever the bench has confirmed is still there after a restart, with the queue in the same order.
 7. While the disk works, no line within the length limit, whatever is in it, takes a piece from its
-   logger, except an `ACK` that files it.
+   logger, except that connection's own `ACK` that files it, `WITHDRAW` or `CORRECT`.
 8. A connection whose first line that isn't blank is no command changes nothing, whatever it sends
    next.
+9. A withdrawn piece is never given out, filed or listed, and its values and any results can still
+   be read, unchanged. A piece that has been replaced counts as withdrawn.
+10. A correction is all or nothing, even through a crash. It never leaves both the old piece and its
+    replacement registered, or neither.
 
 ## Other rules
 - A blank line is empty, or has only spaces, tabs and carriage returns. It gets no reply and changes
@@ -26,7 +31,12 @@ None.
 - A bench serves one borehole, so a second borehole needs a second bench.
 - The bench files any results that are in range, and doesn't compare them with the piece's angles.
 - One piece may start where another ends. Pieces may leave gaps, and be registered in any order.
-- A piece can't be corrected or removed. Every piece stays in memory, and the log only grows.
+- A withdrawal can't be undone, and frees no room. Every piece stays in memory, and the log only
+  grows.
+- Any connection may withdraw or correct a piece that no other holds, under any name. A `CORRECT`
+  that gives the piece's own values is a correction like any other.
+- The replacement of a queued or held piece has that piece's place in the queue, after a restart too.
+- Too few or too many arguments get `ERR syntax`. Otherwise the first bad one decides the refusal.
 - A piece that's held at a crash, or when a shutdown begins, goes back to the place that it was
   taken from. That's ahead of every piece that was never taken, but may be behind one that was
   dropped later. Leaving during a shutdown doesn't count as dropping a piece.
@@ -36,8 +46,9 @@ None.
 - While the disk can't be synced, every command gets `BYE disk`, even `RESULTS` and `ORIENT`, and a
   logger that sends one loses its piece. That also happens after a crash, until the disk has room
   for a second copy of the log. Blank lines and `ERR unknown` don't depend on the disk.
-- When memory is nearly full, `REGISTER` and `ACK` get `ERR full`, and the logger keeps its piece.
-  Questions, taking and dropping still work, but a client that stalls in a line may get `BYE full`.
+- When memory is nearly full, `REGISTER`, `ACK`, `WITHDRAW`, `CORRECT` and `RELOG` get `ERR full`,
+  and the logger keeps its piece. Questions, taking and dropping still work, but a client that
+  stalls in a line may get `BYE full`.
 - No room is kept for results, so registered pieces can fill the memory, and then none can be filed
   until there's more. 100 MB holds about 450,000 pieces with 3 structures, or 37,000 with 100.
 - There's room for four connections for each MB of the server's memory, which `STET_MEMORY` sets, or
@@ -52,5 +63,6 @@ None.
 - `ORIENT` rounds to the nearest hundredth. It gives a level plane a strike of 0, and a vertical
   plane the strike that's under 180. In a vertical hole, the bottom-of-hole line is the side that's
   opposite the trend when the hole points down, and toward the trend when it points up.
-- `ERR overlap` names the shallowest piece that the interval overlaps.
+- `ERR overlap` names the shallowest piece that the interval overlaps, leaving out those that are
+  withdrawn and the one that's being corrected.
 - At a shutdown, a waiting logger gets `NONE` and then `BYE stopping`.
