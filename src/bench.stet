@@ -8,6 +8,7 @@ import ./angles { Orientation }
 import ./depths { Depths }
 import ./ledger { Ledger, all_but }
 import ./piece { Filing, LoggerName, Piece, PieceId, overlaps }
+import ./queue { Queue }
 import ./refusal { Refusal, Unsaved }
 
 // Stands for one connection. A piece is held by a session, since two loggers may give one name.
@@ -29,7 +30,7 @@ pub type Bench {
   depths: Depths = Depths.new(),
   // The pieces that are still to be logged, front first. One that's held keeps its place here, and
   // other loggers pass over it.
-  queue: Deque<PieceId> = Deque(),
+  queue: Queue = Queue.new(),
   holders: Map<PieceId, Holder> = Map(),
   filings: Map<PieceId, Filing> = Map(),
 }
@@ -144,14 +145,6 @@ pub fn Bench.counts(self) -> Counts {
   Counts { queued: @available(), held: @holders.size, filed: @filings.size }
 }
 
-fn Bench.first_available(self) -> PieceId? {
-  for id in @queue {
-    if not @holders.has(id) { return id }
-  }
-
-  none
-}
-
 // ## Changes
 // A method that's given `save` calls it after its checks and before its edits, so a change that
 // can't be saved isn't made.
@@ -204,7 +197,7 @@ pub fn Bench.hand_out(edit self, holder: Holder) -> PieceId? {
     @holders.get(id) == holder and @keeps_other_holders(old self, id)
   }
 
-  claim @queue == old @queue
+  claim identical(@queue, old @queue)
 
   // A logger with empty hands gets a piece whenever there's one to have.
   claim if result is none {
@@ -216,7 +209,7 @@ pub fn Bench.hand_out(edit self, holder: Holder) -> PieceId? {
 
   if @held_by(holder.session) is not none { return none }
 
-  id = try @first_available()
+  id = try @queue.first_where(queued => not @holders.has(queued))
   @holders[id] = holder
   id
 }
@@ -305,33 +298,15 @@ fn Bench.file(edit self, id: PieceId, filing: Filing, save: fn(Change) fails Uns
 
   @filings[id] = filing
   @holders.swap_remove(id)
-  remove_from(edit @queue, id)
+  @queue.remove(id)
 }
 
 fn Bench.put_back(edit self, id: PieceId) {
   proved require @is_unfiled(id)
 
   @holders.swap_remove(id)
-  remove_from(edit @queue, id)
+  @queue.remove(id)
   @queue.push_front(id)
 }
 
-// The search is short, since a piece that has been handed out is near the front.
-fn remove_from(edit queue: Deque<PieceId>, id: PieceId) {
-  proved require copies_in(queue, id) == 1
-  claim never panics
-  claim every other: PieceId {
-    copies_in(queue, other) == copies_in(old queue, other) - if other == id { 1 } else { 0 }
-  }
-
-  claim queue.size == old queue.size - 1
-  claim queue.items() == all_but((old queue).items(), id)
-
-  var at = 0
-  while (queue.get(at) else panic("a piece that isn't filed is in the queue")) != id { at += 1 }
-  queue.remove(at)
-}
-
-spec fn copies_in(queue: Deque<PieceId>, id: PieceId) -> Int {
-  queue.items().count(queued => queued == id)
-}
+spec fn copies_in(queue: Queue, id: PieceId) -> Int { queue.items().count(queued => queued == id) }
