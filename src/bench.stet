@@ -5,9 +5,9 @@ must only panic explicitly
 
 import bytes { Bytes }
 import ./angles { Orientation }
-import ./depths { Depths }
+import ./depths { Depths, Listing }
 import ./ledger { Ledger, all_but }
-import ./piece { Filing, LoggerName, Piece, PieceId, overlaps }
+import ./piece { Filing, Interval, LoggerName, Piece, PieceId, overlaps }
 import ./queue { Queue }
 import ./refusal { Refusal, Unsaved }
 
@@ -110,6 +110,8 @@ pub fn Bench.progress(self, id: PieceId) -> Progress {
   if @filings.get(id) is some(filing) { return :filed(filing) }
   if @holders.get(id) is some(holder) { :held(holder.logger) } else { :queued }
 }
+
+pub fn Bench.list(self, interval: Interval) -> Listing { @depths.list(interval) }
 
 pub fn Bench.held_by(self, session: SessionId) -> PieceId? {
   claim if result is some(id) { @holds(session, id) }

@@ -1,5 +1,3 @@
-import ./piece { Interval }
-
 fn piece_at(start: Size, end: Size) -> Piece {
   Piece { interval: Interval { start, end }, trend: 0, plunge: 90, structures: [] }
 }

@@ -2,7 +2,11 @@
 import sorted { SortedMap }
 import ./piece { Interval, Piece, PieceId, overlaps }
 
-data Span { interval: Interval, piece: PieceId }
+pub const max_listed = 100
+
+pub data Span { interval: Interval, piece: PieceId }
+
+pub data Listing { spans: List<Span>, has_more: Bool }
 
 pub type Depths { by_end: SortedMap<Int, Span> }
   claim @by_end.is_valid()
@@ -29,6 +33,18 @@ pub fn Depths.overlapping(self, interval: Interval) -> PieceId? {
   var deeper = @by_end.iter().greater_than(interval.start)
   nearest = try deeper.next()
   if nearest.value.interval.start < interval.end { nearest.value.piece } else { none }
+}
+
+// Lists the pieces that overlap `interval`, shallowest first.
+pub fn Depths.list(self, interval: Interval) -> Listing {
+  var spans = List<Span>()
+  for entry in @by_end.iter().greater_than(interval.start) {
+    if entry.value.interval.start >= interval.end { break }
+    if spans.size == max_listed { return Listing { spans, has_more: true } }
+    spans.push(entry.value)
+  }
+
+  Listing { spans, has_more: false }
 }
 
 // The interval mustn't overlap one that's already here.

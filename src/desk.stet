@@ -5,9 +5,10 @@ import server/listener
 import server/waiters { Waiters }
 import ./angles { Orientation }
 import ./bench { Bench, Counts, Holder, Progress, SessionId }
+import ./depths { Listing }
 import ./journal
 import ./ledger { Ledger, all_but, moved_to_front }
-import ./piece { Piece, PieceId }
+import ./piece { Interval, Piece, PieceId }
 import ./refusal { Refusal, Unsaved }
 
 // All loggers wait in one line, which has this key.
@@ -26,6 +27,7 @@ pub shared port Desk = SharedBench {
   answer_waiter,
   acknowledge,
   look_up,
+  list,
   counts,
 }
 
@@ -179,6 +181,8 @@ pub fn SharedBench.look_up(self, id: PieceId) -> (Piece, Progress)? {
 
   (try @bench.piece(id), @bench.progress(id))
 }
+
+pub fn SharedBench.list(self, interval: Interval) -> Listing { @bench.list(interval) }
 
 pub fn SharedBench.counts(self) -> Counts { @bench.counts() }
 

@@ -253,6 +253,39 @@ test "a piece with no structures is acknowledged with no results" {
   })
 }
 
+// ## Listing
+
+// Piece 2 was meant to end at 1900.
+fn register_with_a_mistake() {
+  expect send("rig", "REGISTER 1000 1450 90 60 90/0") == "OK 1"
+  expect send("rig", "REGISTER 1450 19000 90 60") == "OK 2"
+  expect send("rig", "REGISTER 20000 20400 90 60") == "OK 3"
+}
+
+test "LIST gives the pieces that overlap its depths, and not those that touch them" {
+  with_server(() => {
+    register_with_a_mistake()
+    expect send("rig", "LIST 1450 20000") == "LISTED 2:1450-19000"
+    expect send("rig", "LIST 1449 1451") == "LISTED 1:1000-1450 2:1450-19000"
+    expect send("rig", "LIST 19000 20000") == "LISTED"
+    expect send("rig", "LIST 5 5") == "ERR interval"
+  })
+}
+
+test "LIST gives 100 pieces at most, and says if it left any out" {
+  with_server(() => {
+    var hundred = "LISTED"
+    for id in 1..=101 {
+      expect send("rig", "REGISTER {id * 10 - 10} {id * 10} 90 60") == "OK {id}"
+      if id <= 100 { hundred.add(" {id}:{id * 10 - 10}-{id * 10}") }
+    }
+
+    expect send("rig", "LIST 0 2000") == "{hundred} MORE"
+    expect send("rig", "LIST 0 1000") == hundred
+    expect send("rig", "LIST 1000 2000") == "LISTED 101:1000-1010"
+  })
+}
+
 // ## Against the model
 
 // Takes one of the model's steps on the real server, and returns the reply.
@@ -276,6 +309,7 @@ fn play(step: Step) -> Text {
     :mistype(logger) => mistype(logger.name)
     :show(id) => send("office", "SHOW {id}")
     :results(id) => send("office", "RESULTS {id}")
+    :list(from, to) => send("office", "LIST {from} {to}")
     :status => send("office", "STATUS")
     :fill_disk => {
       set_disk_fault(:full, optional: true)
@@ -333,6 +367,7 @@ fn compare_what_lasts(edit model: Model, stop: Stop) {
     for step in [Step.show(id), :results(id)] { expect play(step) == model.reply_to(step) }
   }
 
+  expect play(:list(0, 200)) == model.reply_to(:list(0, 200))
   for place, id in model.queue {
     expect send("place {place}", "TAKE ann 0").starts_with("PIECE {id} ")
   }
@@ -352,6 +387,7 @@ type Attempt =
   | mistype(Logger)
   | show(piece: Small)
   | results(piece: Small)
+  | list(from: Small, to: Small)
   | fill_disk
   | free_disk
   | restart(Stop)
@@ -367,6 +403,7 @@ fn step_of(attempt: Attempt) -> Step {
     :mistype(logger) => :mistype(logger)
     :show(id) => :show(id)
     :results(id) => :results(id)
+    :list(from, to) => :list(from, to)
     :fill_disk => :fill_disk
     :free_disk => :free_disk
     :restart(stop) => :restart(stop)
@@ -840,7 +877,8 @@ test "a refused request doesn't establish a connection" {
 
 // Random bytes are seldom a command, so these lines also start with one, and have extreme numbers.
 const openings: List<Text> = [
-  "", "REGISTER", "TAKE", "ORIENT", "ORIENT 90 60", "SHOW", "RESULTS", "STATUS", "ACK", "ACK 1",
+  "", "REGISTER", "TAKE", "ORIENT", "ORIENT 90 60", "SHOW", "RESULTS", "LIST", "STATUS", "ACK",
+  "ACK 1",
 ]
 
 type Word =

@@ -22,6 +22,7 @@ pub type Step =
   | mistype(Logger)
   | show(piece: Size)
   | results(piece: Size)
+  | list(from: Size, to: Size)
   | status
   | fill_disk
   | free_disk
@@ -57,6 +58,7 @@ pub fn Model.reply_to(edit self, step: Step) -> Text {
     }
     :show(id) => @show(id)
     :results(id) => @results(id)
+    :list(from, to) => @list(from, to)
     :status => "STATUS queued {@queue.size} held {@held.size} filed {@filed.size}"
     :fill_disk => {
       @is_disk_full = true
@@ -101,14 +103,27 @@ fn Model.mistype(edit self, logger: Str) -> Text {
   if @established.has(logger) { "ERR unknown" } else { "ERR unknown, and closed" }
 }
 
-fn Model.register(edit self, core: Core) -> Text {
-  if core.end <= core.start { return "ERR interval" }
-  for millimetre in core.start..core.end {
-    if @cores.find_where(other => other.start <= millimetre < other.end) is some(at) {
-      return "ERR overlap {at + 1}"
+// The pieces that have any of these millimetres, shallowest first.
+fn Model.pieces_between(self, from: Int, to: Int) -> List<Int> {
+  var ids = List<Int>()
+  for millimetre in from..to {
+    for at, core in @cores {
+      if core.start <= millimetre < core.end { ids.push_unique(at + 1) }
     }
   }
 
+  ids
+}
+
+fn Model.list(self, from: Int, to: Int) -> Text {
+  if to <= from { return "ERR interval" }
+  words = @pieces_between(from, to).map(id => " {id}:{@cores[id - 1].start}-{@cores[id - 1].end}")
+  "LISTED{words.first_items(100).join("")}{if words.size > 100 { " MORE" } else { "" }}"
+}
+
+fn Model.register(edit self, core: Core) -> Text {
+  if core.end <= core.start { return "ERR interval" }
+  if @pieces_between(core.start, core.end).first() is some(id) { return "ERR overlap {id}" }
   if @is_disk_full { return "ERR disk" }
   @cores.push(core)
   @queue.push(@cores.size)

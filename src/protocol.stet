@@ -1,6 +1,7 @@
 // Reads requests and writes replies. README.md describes the protocol.
 import ./angles { Alpha, Beta, Degrees, Dip, Orientation, Plunge, Trend }
 import ./bench { Counts, Progress }
+import ./depths { Listing }
 import ./piece { Depth, Interval, LoggerName, Piece, PieceId, Structure, max_structures }
 import ./refusal { Refusal }
 
@@ -11,6 +12,7 @@ pub type Request =
   | acknowledge(PieceId, List<Orientation>)
   | show(PieceId)
   | results(PieceId)
+  | list(Interval)
   | status
 
 // ## Requests
@@ -46,6 +48,10 @@ pub fn parse(line: [u8]) -> Request {
     }
     "SHOW" => :show(parse_lone_id(arguments))
     "RESULTS" => :results(parse_lone_id(arguments))
+    "LIST" => match arguments {
+      [from, to] => :list(parse_interval(from, to))
+      else => fail Refusal.syntax
+    }
     "STATUS" => if arguments.is_empty() { :status } else { fail Refusal.syntax }
     else => fail Refusal.unknown
   }
@@ -136,6 +142,16 @@ pub fn format_progress(id: PieceId, progress: Progress) -> Text {
 // Each orientation comes after a space, so that an empty list adds nothing to its line.
 pub fn format_orientations(orientations: [Orientation]) -> Text {
   orientations.map(orientation => " {orientation.strike}/{orientation.dip}").join("")
+}
+
+pub fn format_listing(listing: Listing) -> Text {
+  var line = "LISTED"
+  for span in listing.spans {
+    line.add(" {span.piece}:{span.interval.start}-{span.interval.end}")
+  }
+
+  if listing.has_more { line.add(" MORE") }
+  line
 }
 
 pub fn format_counts(counts: Counts) -> Text {

@@ -48,6 +48,13 @@ test "a piece is named by a number from 1" {
   expect parse("{command} {each("", "one", "1 2")}") fails :syntax
 }
 
+test "LIST's depths are checked as those of REGISTER are" {
+  expect parse("LIST 0 5") == :list(Interval { start: 0, end: 5 })
+  expect parse("LIST 5 {each(5, 4)}") fails :interval
+  expect parse("LIST {each("-1 5", "0 -1")}") fails :range
+  expect parse("LIST {each("", "5", "0 5.5", "0 5 9")}") fails :syntax
+}
+
 test "STATUS takes no arguments" {
   expect parse("STATUS") == :status
   expect parse("STATUS 1") fails :syntax

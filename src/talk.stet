@@ -137,6 +137,7 @@ fn respond(edit connection: listener.Connection, session: Session, request: Requ
       (_, progress) = Desk.look_up(id) else fail Refusal.missing
       protocol.format_progress(id, progress)
     }
+    :list(interval) => protocol.format_listing(Desk.list(interval))
     :status => protocol.format_counts(Desk.counts())
   }
 }
