@@ -7,7 +7,7 @@ import bytes { Bytes }
 import ./angles { Orientation }
 import ./depths { Depths, Listing }
 import ./ledger { Ledger, all_but }
-import ./piece { Filing, Interval, LoggerName, Piece, PieceId, overlaps }
+import ./piece { Filing, Interval, LoggerName, Piece, PieceId, Withdrawal, overlaps }
 import ./queue { Queue }
 import ./refusal { Refusal, Unsaved }
 
@@ -16,12 +16,16 @@ pub type SessionId = distinct Int
 
 pub data Holder { session: SessionId, logger: LoggerName }
 
-pub type Progress = queued | held(LoggerName) | filed(Filing)
+pub type Progress = queued | held(LoggerName) | filed(Filing) | withdrawn(Withdrawal, Filing?)
 
-pub data Counts { queued: Int, held: Int, filed: Int }
+pub data Counts { queued: Int, held: Int, filed: Int, withdrawn: Int }
 
 // What's saved. Who holds a piece isn't, since a restart ends every connection.
-pub type Change = registered(Piece) | filed(PieceId, Filing) | put_back(PieceId)
+pub type Change =
+  | registered(Piece)
+  | filed(PieceId, Filing)
+  | put_back(PieceId)
+  | withdrawn(PieceId, by: LoggerName)
 
 pub Change is Bytes
 
@@ -32,23 +36,30 @@ pub type Bench {
   // other loggers pass over it.
   queue: Queue = Queue.new(),
   holders: Map<PieceId, Holder> = Map(),
-  filings: Map<PieceId, Filing> = Map(),
+  filings: Map<PieceId, Filing> = Map(),  // A withdrawn piece keeps its results here.
+  withdrawals: Map<PieceId, Withdrawal> = Map(),
 }
-  // Registered intervals never overlap.
+  // Pieces that aren't withdrawn never overlap.
   claim every later, piece in @pieces {
-    every earlier in 0..later { not overlaps(@pieces[earlier].interval, piece.interval) }
+    every earlier in 0..later {
+      @withdrawals.has(earlier + 1)
+        or @withdrawals.has(later + 1)
+        or not overlaps(@pieces[earlier].interval, piece.interval)
+    }
   }
-  claim @depths.indexes(@pieces)
+  claim @depths.indexes(@pieces, @withdrawals)
 
-  // No piece is lost: the queue has each piece that isn't filed, once, and nothing else.
+  // No piece is lost: the queue has each piece that isn't filed or withdrawn, once, and nothing
+  // else.
   claim every id: PieceId {
-    copies_in(@queue, id) == if @is_unfiled(id) { 1 } else { 0 }
+    copies_in(@queue, id) == if @is_to_be_logged(id) { 1 } else { 0 }
   }
 
-  claim @queue.size + @filings.size == @pieces.size
+  claim @queue.size + @filed_count() + @withdrawals.size == @pieces.size
+  claim every id, _ in @withdrawals { id <= @pieces.size }
 
   // Only such a piece is held, and a session holds at most one.
-  claim every id, _ in @holders { @is_unfiled(id) }
+  claim every id, _ in @holders { @is_to_be_logged(id) }
   claim every id, holder in @holders {
     every other_id, other in @holders { id == other_id or holder.session != other.session }
   }
@@ -64,19 +75,48 @@ pub type Bench {
       and every id, filing in old @filings { @filings.get(id) == filing }
   }
 
+  // A withdrawal is for good, and the piece is never filed after it.
+  claim every pub method {
+    every id, withdrawal in old @withdrawals {
+      @withdrawals.get(id) == withdrawal and @filings.get(id) == (old @filings).get(id)
+    }
+  }
+
   // Results are filed only by acknowledging them, or by replaying that.
   claim every pub method except [acknowledge, replay] { @filings == old @filings }
 
+  // Nor is a piece withdrawn unless that's asked for.
+  claim every pub method except [withdraw, replay] { @withdrawals == old @withdrawals }
+
 pub spec fn Bench.ledger(self) -> Ledger {
-  Ledger { pieces: @pieces, queue: @queue.items(), filings: SpecMap.of(@filings) }
+  Ledger {
+    pieces: @pieces,
+    queue: @queue.items(),
+    filings: SpecMap.of(@filings),
+    withdrawals: SpecMap.of(@withdrawals),
+  }
 }
 
-spec fn Bench.is_unfiled(self, id: PieceId) -> Bool { id <= @pieces.size and not @filings.has(id) }
+spec fn Bench.is_registered(self, id: PieceId) -> Bool {
+  id <= @pieces.size and not @withdrawals.has(id)
+}
 
-pub spec fn Bench.is_free(self, id: PieceId) -> Bool { @is_unfiled(id) and not @holders.has(id) }
+spec fn Bench.is_to_be_logged(self, id: PieceId) -> Bool {
+  @is_registered(id) and not @filings.has(id)
+}
+
+spec fn Bench.filed_count(self) -> Int { @filings.keys().count(id => not @withdrawals.has(id)) }
+
+pub spec fn Bench.is_free(self, id: PieceId) -> Bool {
+  @is_to_be_logged(id) and not @holders.has(id)
+}
 
 pub spec fn Bench.holds(self, session: SessionId, id: PieceId) -> Bool {
   @holders.get(id) is some(holder) and holder.session == session
+}
+
+pub spec fn Bench.is_held_by_another(self, session: SessionId, id: PieceId) -> Bool {
+  @holders.get(id) is some(holder) and holder.session != session
 }
 
 // Every piece but this one has the holder that it had before.
@@ -102,11 +142,14 @@ pub fn Bench.piece(self, id: PieceId) -> read Piece? {
 
 pub fn Bench.progress(self, id: PieceId) -> Progress {
   claim match result {
-    :filed(filing) => @filings.get(id) == filing
+    :withdrawn(withdrawal, filing) =>
+      @withdrawals.get(id) == withdrawal and @filings.get(id) == filing
+    :filed(filing) => @filings.get(id) == filing and @is_registered(id)
     :held(logger) => @holders.get(id) is some(holder) and holder.logger == logger
     :queued => id > @pieces.size or @is_free(id)
   }
 
+  if @withdrawals.get(id) is some(withdrawal) { return :withdrawn(withdrawal, @filings.get(id)) }
   if @filings.get(id) is some(filing) { return :filed(filing) }
   if @holders.get(id) is some(holder) { :held(holder.logger) } else { :queued }
 }
@@ -141,10 +184,13 @@ pub fn Bench.available(self) -> Size {
 
 pub fn Bench.counts(self) -> Counts {
   // Every piece is counted once.
-  claim result.queued + result.held + result.filed == @pieces.size
-  claim result.held == @holders.size and result.filed == @filings.size
+  claim result.queued + result.held + result.filed + result.withdrawn == @pieces.size
+  claim result.held == @holders.size and result.filed == @filed_count()
+  claim result.withdrawn == @withdrawals.size
 
-  Counts { queued: @available(), held: @holders.size, filed: @filings.size }
+  withdrawn = @withdrawals.size
+  filed = @pieces.size - withdrawn - @queue.size
+  Counts { queued: @available(), held: @holders.size, filed, withdrawn }
 }
 
 // ## Changes
@@ -159,19 +205,18 @@ pub fn Bench.register(edit self, piece: Piece, save: fn(Change) fails Unsaved) -
 
   claim if fails { identical(self, old self) }
 
-  // A piece is refused exactly when it overlaps another.
-  claim (fails Refusal) == any other in old @pieces { overlaps(other.interval, piece.interval) }
+  // A piece is refused exactly when it overlaps another that isn't withdrawn.
+  claim (fails Refusal)
+    == any other: PieceId { (old self).ledger().occupies(other, piece.interval) }
 
   // The refusal names the shallowest of those.
   claim every named: PieceId {
     if fails Refusal.overlap(named) {
-      named <= @pieces.size
-        and overlaps(@pieces[named - 1].interval, piece.interval)
-        and every other in @pieces {
-          if overlaps(other.interval, piece.interval) {
-            @pieces[named - 1].interval.start <= other.interval.start
-          }
+      @ledger().occupies(named, piece.interval) and every other: PieceId {
+        if @ledger().occupies(other, piece.interval) {
+          @pieces[named - 1].interval.start <= @pieces[other - 1].interval.start
         }
+      }
     }
   }
 
@@ -188,9 +233,9 @@ pub fn Bench.register(edit self, piece: Piece, save: fn(Change) fails Unsaved) -
 // Gives the holder the first piece that nobody has. Returns none if there's no such piece, or if
 // the holder's session has one already.
 pub fn Bench.hand_out(edit self, holder: Holder) -> PieceId? {
-  // The piece wasn't filed and nobody had it, and every piece ahead of it is held.
+  // The piece wasn't filed or withdrawn, nobody had it, and every piece ahead of it is held.
   claim if result is some(id) {
-    @is_unfiled(id)
+    @is_to_be_logged(id)
       and not (old @holders).has(id)
       and id == @queue.items().first_where(queued => not (old @holders).has(queued))
   }
@@ -205,7 +250,7 @@ pub fn Bench.hand_out(edit self, holder: Holder) -> PieceId? {
   claim if result is none {
     identical(self, old self)
       and (any _, other in @holders { other.session == holder.session } or every id: PieceId {
-        if @is_unfiled(id) { @holders.has(id) }
+        if @is_to_be_logged(id) { @holders.has(id) }
       })
   }
 
@@ -243,7 +288,7 @@ pub fn Bench.acknowledge(
   claim @keeps_other_holders(old self, id)
   claim if fails { identical(self, old self) }
 
-  @check_unfiled(id)
+  @check_to_be_logged(id)
   holder = @holders.get(id) else fail Refusal.not_held
   if holder.session != session { fail Refusal.not_held }
   @file(id, Filing { logger: holder.logger, orientations: copy orientations }, save)
@@ -265,35 +310,72 @@ pub fn Bench.disconnect(edit self, session: SessionId) -> PieceId? {
   id
 }
 
+// Takes a piece off the bench, and keeps the record of it.
+pub fn Bench.withdraw(
+  edit self,
+  session: SessionId,
+  id: PieceId,
+  by: LoggerName,
+  save: fn(Change) fails Unsaved,
+) {
+  // It's refused unless the piece is registered, and no other session has it.
+  claim (fails Refusal)
+    == (not (old self).is_registered(id) or (old self).is_held_by_another(session, id))
+
+  claim if succeeds { @ledger() == (old self).ledger().after(:withdrawn(id, by)) }
+  claim @keeps_other_holders(old self, id)
+  claim if fails { identical(self, old self) }
+
+  @check_registered(id)
+  @check_no_other_holder(session, id)
+  save(:withdrawn(id, by))
+  @retire(id, by)
+}
+
 // Makes a saved change again, at startup. It fails if the change couldn't have been made.
 pub fn Bench.replay(edit self, change: Change) {
   claim succeeds == (old self).ledger().allows(change)
   claim if succeeds { @ledger() == (old self).ledger().after(change) }
   claim if fails { identical(self, old self) }
 
-  // So every piece that isn't filed is free after a restart.
+  // So every piece in the queue is free after a restart.
   claim every id, _ in @holders { (old @holders).has(id) }
 
   match change {
     :registered(piece) => _ = @register(piece, _ => {})
     :filed(id, filing) => {
-      @check_unfiled(id)
+      @check_to_be_logged(id)
       @file(id, filing, _ => {})
     }
     :put_back(id) => {
-      @check_unfiled(id)
+      @check_to_be_logged(id)
       @put_back(id)
+    }
+    :withdrawn(id, by) => {
+      @check_registered(id)
+      @retire(id, by)
     }
   }
 }
 
-fn Bench.check_unfiled(self, id: PieceId) {
+fn Bench.check_registered(self, id: PieceId) {
   if id > @pieces.size { fail Refusal.missing }
+  if @withdrawals.has(id) { fail Refusal.withdrawn }
+}
+
+fn Bench.check_to_be_logged(self, id: PieceId) {
+  @check_registered(id)
   if @filings.has(id) { fail Refusal.filed }
 }
 
+fn Bench.check_no_other_holder(self, session: SessionId, id: PieceId) {
+  if @holders.get(id) is some(holder) and holder.session != session {
+    fail Refusal.held(holder.logger)
+  }
+}
+
 fn Bench.file(edit self, id: PieceId, filing: Filing, save: fn(Change) fails Unsaved) {
-  proved require @is_unfiled(id)
+  proved require @is_to_be_logged(id)
 
   if filing.orientations.size != @pieces[id - 1].structures.size { fail Refusal.count }
   save(:filed(id, filing))
@@ -304,11 +386,20 @@ fn Bench.file(edit self, id: PieceId, filing: Filing, save: fn(Change) fails Uns
 }
 
 fn Bench.put_back(edit self, id: PieceId) {
-  proved require @is_unfiled(id)
+  proved require @is_to_be_logged(id)
 
   @holders.swap_remove(id)
   @queue.remove(id)
   @queue.push_front(id)
+}
+
+fn Bench.retire(edit self, id: PieceId, by: LoggerName) {
+  proved require @is_registered(id)
+
+  @withdrawals[id] = Withdrawal { by, replacement: none }
+  @depths.remove(@pieces[id - 1].interval)
+  @holders.swap_remove(id)
+  if not @filings.has(id) { @queue.remove(id) }
 }
 
 spec fn copies_in(queue: Queue, id: PieceId) -> Int { queue.items().count(queued => queued == id) }

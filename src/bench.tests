@@ -47,3 +47,12 @@ test "a saved change that couldn't have been made isn't replayed" {
   expect bench.replay(:put_back(1)) fails :filed
   expect bench.replay(:put_back(2)) fails :missing
 }
+
+test "a saved change to a withdrawn piece isn't replayed" {
+  var bench = bench_with(1)
+  bench.replay(:withdrawn(1, "cy"))
+  filing = Filing { logger: "ann", orientations: [] }
+  change: Change = each(:filed(1, filing), :put_back(1), :withdrawn(1, "cy"))
+  expect bench.replay(change) fails :withdrawn
+  expect bench.replay(:withdrawn(2, "cy")) fails :missing
+}

@@ -1,6 +1,6 @@
 // An index of the depths that are taken, which finds an overlap without visiting every piece.
 import sorted { SortedMap }
-import ./piece { Interval, Piece, PieceId, overlaps }
+import ./piece { Interval, Piece, PieceId, Withdrawal, overlaps }
 
 pub const max_listed = 100
 
@@ -13,15 +13,17 @@ pub type Depths { by_end: SortedMap<Int, Span> }
 
 pub fn Depths.new() -> Depths { Depths { by_end: SortedMap.new() } }
 
-// The index has each of these pieces, numbered from 1, and nothing else.
-pub spec fn Depths.indexes(self, pieces: [Piece]) -> Bool {
+// The index has each of these pieces, numbered from 1, unless it's withdrawn. It has nothing else.
+pub spec fn Depths.indexes(self, pieces: [Piece], withdrawals: Map<PieceId, Withdrawal>) -> Bool {
   every at, piece in pieces {
-    @by_end.get(piece.interval.end) is some(span)
-      and span.interval == piece.interval
-      and span.piece == at + 1
+    withdrawals.has(at + 1)
+      or (@by_end.get(piece.interval.end) is some(span)
+        and span.interval == piece.interval
+        and span.piece == at + 1)
   }
     and every entry in @by_end.entries() {
       entry.value.piece <= pieces.size
+        and not withdrawals.has(entry.value.piece)
         and pieces[entry.value.piece - 1].interval == entry.value.interval
         and entry.key == entry.value.interval.end
     }
@@ -51,3 +53,6 @@ pub fn Depths.list(self, interval: Interval) -> Listing {
 pub fn Depths.add(edit self, interval: Interval, piece: PieceId) {
   _ = @by_end.put(interval.end, Span { interval, piece })
 }
+
+// The interval has to be one that's here.
+pub fn Depths.remove(edit self, interval: Interval) { _ = @by_end.remove(interval.end) }

@@ -8,7 +8,7 @@ import ./bench { Bench, Counts, Holder, Progress, SessionId }
 import ./depths { Listing }
 import ./journal
 import ./ledger { Ledger, all_but, moved_to_front }
-import ./piece { Interval, Piece, PieceId }
+import ./piece { Interval, LoggerName, Piece, PieceId }
 import ./refusal { Refusal, Unsaved }
 
 // All loggers wait in one line, which has this key.
@@ -26,6 +26,7 @@ pub shared port Desk = SharedBench {
   hand_out,
   answer_waiter,
   acknowledge,
+  withdraw,
   look_up,
   list,
   counts,
@@ -167,7 +168,21 @@ pub fn SharedBench.acknowledge(
       and orientations.size == @bench.ledger().pieces[id - 1].structures.size)
 
   @bench.acknowledge(session, id, orientations, journal.save)
-  proof ledger.filing_a_piece(@logged_queue, @unsaved_moves, id)
+  proof ledger.removing_a_piece(@logged_queue, @unsaved_moves, id)
+  @unsaved_moves.retain(moved => moved != id)
+  @logged_queue = proof_only(all_but(@logged_queue, id))
+}
+
+pub fn SharedBench.withdraw(edit self, session: SessionId, id: PieceId, by: LoggerName)
+    fails Refusal | Unsaved {
+  claim succeeds == any journal.save(change) returned _ { change == :withdrawn(id, by) }
+  claim (fails Unsaved) == (journal.save failed _)
+
+  // No other session loses its piece.
+  claim if (old @bench).is_held_by_another(session, id) { fails Refusal }
+
+  @bench.withdraw(session, id, by, journal.save)
+  proof ledger.removing_a_piece(@logged_queue, @unsaved_moves, id)
   @unsaved_moves.retain(moved => moved != id)
   @logged_queue = proof_only(all_but(@logged_queue, id))
 }

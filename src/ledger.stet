@@ -1,21 +1,23 @@
 // What has to outlast a restart, and what each saved change means. Only claims use the Ledger.
 import ./bench { Change }
-import ./piece { Filing, Piece, PieceId, overlaps }
+import ./piece { Filing, Interval, Piece, PieceId, Withdrawal, overlaps }
 
 // Who holds a piece isn't here, since a restart ends every connection.
 pub spec data Ledger {
   pieces: List<Piece>,
   queue: List<PieceId>,
   filings: SpecMap<PieceId, Filing>,
+  withdrawals: SpecMap<PieceId, Withdrawal>,
 }
 
 // The change keeps the bench's rules, if it's made to this ledger.
 pub spec fn Ledger.allows(self, change: Change) -> Bool {
   match change {
-    :registered(piece) => every other in @pieces { not overlaps(other.interval, piece.interval) }
+    :registered(piece) => every other: PieceId { not @occupies(other, piece.interval) }
     :filed(id, filing) =>
-      @is_unfiled(id) and filing.orientations.size == @pieces[id - 1].structures.size
-    :put_back(id) => @is_unfiled(id)
+      @is_to_be_logged(id) and filing.orientations.size == @pieces[id - 1].structures.size
+    :put_back(id) => @is_to_be_logged(id)
+    :withdrawn(id, _) => @is_registered(id)
   }
 }
 
@@ -32,12 +34,27 @@ pub spec fn Ledger.after(self, change: Change) -> Ledger {
       next.queue = all_but(@queue, id)
     }
     :put_back(id) => next.queue = [id] + all_but(@queue, id)
+    :withdrawn(id, by) => {
+      next.withdrawals = @withdrawals.with_entry(id, Withdrawal { by, replacement: none })
+      next.queue = all_but(@queue, id)
+    }
   }
 
   next
 }
 
-spec fn Ledger.is_unfiled(self, id: PieceId) -> Bool { id <= @pieces.size and not @filings.has(id) }
+pub spec fn Ledger.is_registered(self, id: PieceId) -> Bool {
+  id <= @pieces.size and not @withdrawals.has(id)
+}
+
+spec fn Ledger.is_to_be_logged(self, id: PieceId) -> Bool {
+  @is_registered(id) and not @filings.has(id)
+}
+
+// The piece is registered, and has some of these depths.
+pub spec fn Ledger.occupies(self, id: PieceId, interval: Interval) -> Bool {
+  @is_registered(id) and overlaps(@pieces[id - 1].interval, interval)
+}
 
 pub spec fn all_but(queue: [PieceId], id: PieceId) -> [PieceId] {
   queue.filter(queued => queued != id)
@@ -54,7 +71,7 @@ spec fn not_in(queue: [PieceId], moved: [PieceId]) -> [PieceId] {
 
 // ## What the desk's changes do to such a queue
 
-pub proof fn filing_a_piece(queue: [PieceId], moved: [PieceId], id: PieceId) {
+pub proof fn removing_a_piece(queue: [PieceId], moved: [PieceId], id: PieceId) {
   claim all_but(moved_to_front(queue, moved), id)
     == moved_to_front(all_but(queue, id), all_but(moved, id))
 

@@ -18,6 +18,7 @@ claim never uses wal.write except [journal.save]
 claim never uses journal.save except [
   SharedBench.register,
   SharedBench.acknowledge,
+  SharedBench.withdraw,
   SharedBench.save_move,
 ]
 

@@ -28,3 +28,6 @@ fn is_name_byte(byte: u8) -> Bool {
 
 // There's one orientation for each of the piece's structures, in the same order.
 pub data Filing { logger: LoggerName, orientations: List<Orientation> }
+
+// Who withdrew a piece, and the piece that took over from it, if it was corrected.
+pub data Withdrawal { by: LoggerName, replacement: PieceId? }

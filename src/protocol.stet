@@ -2,7 +2,7 @@
 import ./angles { Alpha, Beta, Degrees, Dip, Orientation, Plunge, Trend }
 import ./bench { Counts, Progress }
 import ./depths { Listing }
-import ./piece { Depth, Interval, LoggerName, Piece, PieceId, Structure, max_structures }
+import ./piece { Depth, Filing, Interval, LoggerName, Piece, PieceId, Structure, max_structures }
 import ./refusal { Refusal }
 
 pub type Request =
@@ -10,6 +10,7 @@ pub type Request =
   | take_next(logger: LoggerName, timeout: Duration)
   | orient(Trend, Plunge, List<Structure>)
   | acknowledge(PieceId, List<Orientation>)
+  | withdraw(PieceId, by: LoggerName)
   | show(PieceId)
   | results(PieceId)
   | list(Interval)
@@ -44,6 +45,10 @@ pub fn parse(line: [u8]) -> Request {
     }
     "ACK" => match arguments {
       [id, ..] => :acknowledge(parse_id(id), arguments[1..].map(word => parse_orientation(word)))
+      else => fail Refusal.syntax
+    }
+    "WITHDRAW" => match arguments {
+      [id, name] => :withdraw(parse_id(id), parse_name(name))
       else => fail Refusal.syntax
     }
     "SHOW" => :show(parse_lone_id(arguments))
@@ -135,8 +140,16 @@ pub fn format_progress(id: PieceId, progress: Progress) -> Text {
   match progress {
     :queued => "QUEUED {id}"
     :held(logger) => "HELD {id} {logger}"
-    :filed(filing) => "FILED {id} {filing.logger}{format_orientations(filing.orientations)}"
+    :filed(filing) => "FILED {id} {format_filing(filing)}"
+    :withdrawn(withdrawal, filing) => {
+      line = "WITHDRAWN {id} {withdrawal.by}"
+      if filing is some(results) { "{line} FILED {format_filing(results)}" } else { line }
+    }
   }
+}
+
+fn format_filing(filing: Filing) -> Text {
+  "{filing.logger}{format_orientations(filing.orientations)}"
 }
 
 // Each orientation comes after a space, so that an empty list adds nothing to its line.
@@ -155,7 +168,8 @@ pub fn format_listing(listing: Listing) -> Text {
 }
 
 pub fn format_counts(counts: Counts) -> Text {
-  "STATUS queued {counts.queued} held {counts.held} filed {counts.filed}"
+  line = "STATUS queued {counts.queued} held {counts.held} filed {counts.filed}"
+  if counts.withdrawn == 0 { line } else { "{line} withdrawn {counts.withdrawn}" }
 }
 
 pub fn format_refusal(refusal: Refusal) -> Text {
@@ -170,5 +184,7 @@ pub fn format_refusal(refusal: Refusal) -> Text {
     :missing => "ERR missing"
     :filed => "ERR filed"
     :not_held => "ERR not_held"
+    :withdrawn => "ERR withdrawn"
+    :held(logger) => "ERR held {logger}"
   }
 }

@@ -48,6 +48,12 @@ test "a piece is named by a number from 1" {
   expect parse("{command} {each("", "one", "1 2")}") fails :syntax
 }
 
+test "WITHDRAW takes a piece and a name" {
+  expect parse("WITHDRAW 2 cy") == :withdraw(2, "cy")
+  expect parse("WITHDRAW 0 cy") fails :range
+  expect parse("WITHDRAW {each("", "2", "cy 2", "2 c/y", "2 cy 5")}") fails :syntax
+}
+
 test "LIST's depths are checked as those of REGISTER are" {
   expect parse("LIST 0 5") == :list(Interval { start: 0, end: 5 })
   expect parse("LIST 5 {each(5, 4)}") fails :interval

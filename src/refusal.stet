@@ -1,5 +1,5 @@
 // Why a request is refused. A refused request changes nothing.
-import ./piece { PieceId }
+import ./piece { LoggerName, PieceId }
 
 pub type Refusal =
   | unknown           // The line isn't a command.
@@ -12,6 +12,8 @@ pub type Refusal =
   | missing           // No piece has that number.
   | filed             // The piece's results have been filed already.
   | not_held          // This connection doesn't have the piece.
+  | withdrawn         // The piece has been withdrawn or replaced.
+  | held(LoggerName)  // Another connection has the piece, under that name.
 
 // Why a change that the rules allow wasn't made.
 pub type Unsaved =

@@ -129,6 +129,10 @@ fn respond(edit connection: listener.Connection, session: Session, request: Requ
       Desk.acknowledge(session.id, id, orientations)
       "OK {id}"
     }
+    :withdraw(id, by) => {
+      Desk.withdraw(session.id, id, by)
+      "OK {id}"
+    }
     :show(id) => {
       (piece, _) = Desk.look_up(id) else fail Refusal.missing
       protocol.format_piece(id, piece)
