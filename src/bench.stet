@@ -26,6 +26,7 @@ pub type Change =
   | filed(PieceId, Filing)
   | put_back(PieceId)
   | withdrawn(PieceId, by: LoggerName)
+  | replaced(PieceId, by: LoggerName, Piece)  // It's one record, so a crash can't split it.
 
 pub Change is Bytes
 
@@ -86,7 +87,7 @@ pub type Bench {
   claim every pub method except [acknowledge, replay] { @filings == old @filings }
 
   // Nor is a piece withdrawn unless that's asked for.
-  claim every pub method except [withdraw, replay] { @withdrawals == old @withdrawals }
+  claim every pub method except [withdraw, correct, replay] { @withdrawals == old @withdrawals }
 
 pub spec fn Bench.ledger(self) -> Ledger {
   Ledger {
@@ -332,6 +333,46 @@ pub fn Bench.withdraw(
   @retire(id, by)
 }
 
+// Withdraws a piece and registers its replacement, and returns the replacement's number.
+pub fn Bench.correct(
+  edit self,
+  session: SessionId,
+  id: PieceId,
+  by: LoggerName,
+  piece: Piece,
+  save: fn(Change) fails Unsaved,
+) -> PieceId {
+  // It's refused as a withdrawal is, or if the replacement overlaps some other piece.
+  claim (fails Refusal)
+    == (not (old self).ledger().allows(:replaced(id, by, piece))
+      or (old self).is_held_by_another(session, id))
+
+  // It's all or nothing.
+  claim if succeeds {
+    @ledger() == (old self).ledger().after(:replaced(id, by, piece))
+  }
+
+  claim if succeeds {
+    result == @pieces.size and @is_to_be_logged(result) and not @is_registered(id)
+  }
+
+  claim if fails { identical(self, old self) }
+
+  // Whoever had the piece has its replacement, and every other holder keeps what it had.
+  claim if succeeds {
+    @holders.get(result) == (old @holders).get(id) and every other: PieceId {
+      other == id or other == result or @holders.get(other) == (old @holders).get(other)
+    }
+  }
+
+  @check_registered(id)
+  @check_no_other_holder(session, id)
+  holder = @holders.get(id)
+  replacement = @replace(id, by, piece, save)
+  if holder is some(same_holder) { @holders[replacement] = same_holder }
+  replacement
+}
+
 // Makes a saved change again, at startup. It fails if the change couldn't have been made.
 pub fn Bench.replay(edit self, change: Change) {
   claim succeeds == (old self).ledger().allows(change)
@@ -354,6 +395,10 @@ pub fn Bench.replay(edit self, change: Change) {
     :withdrawn(id, by) => {
       @check_registered(id)
       @retire(id, by)
+    }
+    :replaced(id, by, piece) => {
+      @check_registered(id)
+      _ = @replace(id, by, piece, _ => {})
     }
   }
 }
@@ -400,6 +445,28 @@ fn Bench.retire(edit self, id: PieceId, by: LoggerName) {
   @depths.remove(@pieces[id - 1].interval)
   @holders.swap_remove(id)
   if not @filings.has(id) { @queue.remove(id) }
+}
+
+fn Bench.replace(
+  edit self,
+  id: PieceId,
+  by: LoggerName,
+  piece: Piece,
+  save: fn(Change) fails Unsaved,
+) -> PieceId {
+  proved require @is_registered(id)
+
+  if @depths.overlapping(piece.interval, ignored: id) is some(other) { fail Refusal.overlap(other) }
+  save(:replaced(id, by, piece))
+
+  replacement = @pieces.size + 1
+  @withdrawals[id] = Withdrawal { by, replacement }
+  @depths.remove(@pieces[id - 1].interval)
+  @depths.add(piece.interval, replacement)
+  @pieces.push(piece)
+  @holders.swap_remove(id)
+  if @filings.has(id) { @queue.push_back(replacement) } else { @queue.replace(id, replacement) }
+  replacement
 }
 
 spec fn copies_in(queue: Queue, id: PieceId) -> Int { queue.items().count(queued => queued == id) }

@@ -52,7 +52,17 @@ test "a saved change to a withdrawn piece isn't replayed" {
   var bench = bench_with(1)
   bench.replay(:withdrawn(1, "cy"))
   filing = Filing { logger: "ann", orientations: [] }
-  change: Change = each(:filed(1, filing), :put_back(1), :withdrawn(1, "cy"))
+  change: Change =
+    each(:filed(1, filing), :put_back(1), :withdrawn(1, "cy"), :replaced(1, "cy", piece_at(0, 1)))
   expect bench.replay(change) fails :withdrawn
   expect bench.replay(:withdrawn(2, "cy")) fails :missing
+}
+
+test "a replacement may overlap the piece that it replaces, and no other" {
+  var bench = bench_with(3)
+  expect bench.replay(:replaced(2, "cy", piece_at(0, 3))) fails :overlap(1)
+  expect bench.replay(:replaced(2, "cy", piece_at(1, 3))) fails :overlap(3)
+  expect bench.replay(:replaced(3, "cy", piece_at(0, 1))) fails :overlap(1)
+  bench.replay(:replaced(3, "cy", piece_at(2, 9)))
+  expect bench.piece(4) == piece_at(2, 9)
 }

@@ -29,12 +29,13 @@ pub spec fn Depths.indexes(self, pieces: [Piece], withdrawals: Map<PieceId, With
     }
 }
 
-// Returns the shallowest piece that overlaps `interval`, if any does.
-pub fn Depths.overlapping(self, interval: Interval) -> PieceId? {
+// Returns the shallowest piece that overlaps `interval`, other than `ignored`, if any does.
+pub fn Depths.overlapping(self, interval: Interval, ignored: PieceId? = none) -> PieceId? {
   // The spans don't overlap each other, so the first to end past this start also starts first.
   var deeper = @by_end.iter().greater_than(interval.start)
-  nearest = try deeper.next()
-  if nearest.value.interval.start < interval.end { nearest.value.piece } else { none }
+  var nearest = (try deeper.next()).value
+  if nearest.piece == ignored { nearest = (try deeper.next()).value }
+  if nearest.interval.start < interval.end { nearest.piece } else { none }
 }
 
 // Lists the pieces that overlap `interval`, shallowest first.

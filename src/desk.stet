@@ -7,7 +7,7 @@ import ./angles { Orientation }
 import ./bench { Bench, Counts, Holder, Progress, SessionId }
 import ./depths { Listing }
 import ./journal
-import ./ledger { Ledger, all_but, moved_to_front }
+import ./ledger { Ledger, all_but, moved_to_front, replacing }
 import ./piece { Interval, LoggerName, Piece, PieceId }
 import ./refusal { Refusal, Unsaved }
 
@@ -27,6 +27,7 @@ pub shared port Desk = SharedBench {
   answer_waiter,
   acknowledge,
   withdraw,
+  correct,
   look_up,
   list,
   counts,
@@ -185,6 +186,35 @@ pub fn SharedBench.withdraw(edit self, session: SessionId, id: PieceId, by: Logg
   proof ledger.removing_a_piece(@logged_queue, @unsaved_moves, id)
   @unsaved_moves.retain(moved => moved != id)
   @logged_queue = proof_only(all_but(@logged_queue, id))
+}
+
+pub fn SharedBench.correct(
+  edit self,
+  session: SessionId,
+  id: PieceId,
+  by: LoggerName,
+  piece: Piece,
+) -> PieceId fails Refusal | Unsaved {
+  claim succeeds == any journal.save(change) returned _ { change == :replaced(id, by, piece) }
+  claim (fails Unsaved) == (journal.save failed _)
+
+  // No other session loses its piece.
+  claim if (old @bench).is_held_by_another(session, id) { fails Refusal }
+
+  replacement = @bench.correct(session, id, by, piece, journal.save)
+
+  // The replacement takes the piece's place, even one that the disk hasn't taken yet.
+  @unsaved_moves = @unsaved_moves.map(moved => if moved == id { replacement } else { moved })
+  @logged_queue = proof_only(
+    if @bench.ledger().filings.has(id) {
+      @logged_queue + [replacement]
+    } else {
+      replacing(@logged_queue, id, replacement)
+    }
+  )
+
+  @wake_next_logger()
+  replacement
 }
 
 pub fn SharedBench.look_up(self, id: PieceId) -> (Piece, Progress)? {

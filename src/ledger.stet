@@ -18,6 +18,8 @@ pub spec fn Ledger.allows(self, change: Change) -> Bool {
       @is_to_be_logged(id) and filing.orientations.size == @pieces[id - 1].structures.size
     :put_back(id) => @is_to_be_logged(id)
     :withdrawn(id, _) => @is_registered(id)
+    :replaced(id, _, piece) => @is_registered(id)
+      and every other: PieceId { other == id or not @occupies(other, piece.interval) }
   }
 }
 
@@ -37,6 +39,16 @@ pub spec fn Ledger.after(self, change: Change) -> Ledger {
     :withdrawn(id, by) => {
       next.withdrawals = @withdrawals.with_entry(id, Withdrawal { by, replacement: none })
       next.queue = all_but(@queue, id)
+    }
+    :replaced(id, by, piece) => {
+      replacement = @pieces.size + 1
+      next.pieces = @pieces + [piece]
+      next.withdrawals = @withdrawals.with_entry(id, Withdrawal { by, replacement })
+      next.queue = if @filings.has(id) {
+        @queue + [replacement]
+      } else {
+        replacing(@queue, id, replacement)
+      }
     }
   }
 
@@ -58,6 +70,10 @@ pub spec fn Ledger.occupies(self, id: PieceId, interval: Interval) -> Bool {
 
 pub spec fn all_but(queue: [PieceId], id: PieceId) -> [PieceId] {
   queue.filter(queued => queued != id)
+}
+
+pub spec fn replacing(queue: [PieceId], id: PieceId, replacement: PieceId) -> [PieceId] {
+  queue.map(queued => if queued == id { replacement } else { queued })
 }
 
 // The queue with `moved` at its front, in that order, and the rest as they were.

@@ -11,6 +11,7 @@ pub type Request =
   | orient(Trend, Plunge, List<Structure>)
   | acknowledge(PieceId, List<Orientation>)
   | withdraw(PieceId, by: LoggerName)
+  | correct(PieceId, by: LoggerName, Piece)
   | show(PieceId)
   | results(PieceId)
   | list(Interval)
@@ -49,6 +50,11 @@ pub fn parse(line: [u8]) -> Request {
     }
     "WITHDRAW" => match arguments {
       [id, name] => :withdraw(parse_id(id), parse_name(name))
+      else => fail Refusal.syntax
+    }
+    "CORRECT" => match arguments {
+      [id, name, _, _, _, _, ..] =>
+        :correct(parse_id(id), parse_name(name), parse_piece(arguments[2..]))
       else => fail Refusal.syntax
     }
     "SHOW" => :show(parse_lone_id(arguments))
@@ -142,7 +148,11 @@ pub fn format_progress(id: PieceId, progress: Progress) -> Text {
     :held(logger) => "HELD {id} {logger}"
     :filed(filing) => "FILED {id} {format_filing(filing)}"
     :withdrawn(withdrawal, filing) => {
-      line = "WITHDRAWN {id} {withdrawal.by}"
+      line = match withdrawal.replacement {
+        some(replacement) => "REPLACED {id} {withdrawal.by} {replacement}"
+        none => "WITHDRAWN {id} {withdrawal.by}"
+      }
+
       if filing is some(results) { "{line} FILED {format_filing(results)}" } else { line }
     }
   }

@@ -54,6 +54,16 @@ test "WITHDRAW takes a piece and a name" {
   expect parse("WITHDRAW {each("", "2", "cy 2", "2 c/y", "2 cy 5")}") fails :syntax
 }
 
+test "CORRECT takes a piece, a name and the values of a REGISTER" {
+  :register(piece) = parse("REGISTER 0 5 90 60 1/2") else panic("that's a registration")
+  expect parse("CORRECT 2 cy 0 5 90 60 1/2") == :correct(2, "cy", piece)
+  expect parse(
+    "CORRECT {each("", "2", "0 cy 0 5 90", "2 0 5 90 60", "2 c/y 0 5 90 60")}"
+  ) fails :syntax
+  expect parse("CORRECT {each("0 cy 0 5 90 60", "2 cy 0 5 360 60")}") fails :range
+  expect parse("CORRECT 2 cy 0 5 90 60{" 1/2".repeat(101)}") fails :count
+}
+
 test "LIST's depths are checked as those of REGISTER are" {
   expect parse("LIST 0 5") == :list(Interval { start: 0, end: 5 })
   expect parse("LIST 5 {each(5, 4)}") fails :interval

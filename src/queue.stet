@@ -1,5 +1,5 @@
 // A queue of pieces, in which a piece can leave or be replaced without a search, wherever it is.
-import ./ledger { all_but }
+import ./ledger { all_but, replacing }
 import ./piece { PieceId }
 
 // The pieces are linked in a ring, through a link that belongs to no piece. That one is ahead of
@@ -79,6 +79,17 @@ pub fn Queue.remove(edit self, id: PieceId) {
   link(edit @links, ahead, behind)
   @size -= 1
   @order = proof_only(all_but(@order, id))
+}
+
+pub fn Queue.replace(edit self, id: PieceId, replacement: PieceId) {
+  proved require @items().has(id) and not @items().has(replacement)
+  claim @items() == replacing(old @items(), id, replacement)
+
+  Link { ahead, behind } = @links[id]
+  @links.grow_to(replacement + 1, Link {})
+  link(edit @links, ahead, replacement)
+  link(edit @links, replacement, behind)
+  @order = proof_only(replacing(@order, id, replacement))
 }
 
 // Puts the piece just behind `ahead`, which makes its position `at`.

@@ -7,7 +7,7 @@ fn Queue.to_list(self) -> List<PieceId> {
 // The numbers are small, so that edits often name the same piece.
 type Small = Int where 1 <= it <= 6
 
-type Edit = push_back(Small) | push_front(Small) | remove(Small)
+type Edit = push_back(Small) | push_front(Small) | remove(Small) | replace(Small, Small)
 
 test "the queue keeps the order that a list does" (edits: List<Edit>) {
   var queue = Queue.new(), list = List<PieceId>()
@@ -24,6 +24,10 @@ test "the queue keeps the order that a list does" (edits: List<Edit>) {
       :remove(id) if list.has(id) => {
         queue.remove(id)
         list.retain(other => other != id)
+      }
+      :replace(id, replacement) if list.find(id) is some(at) and not list.has(replacement) => {
+        queue.replace(id, replacement)
+        list[at] = replacement
       }
       else => {}
     }

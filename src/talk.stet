@@ -133,6 +133,7 @@ fn respond(edit connection: listener.Connection, session: Session, request: Requ
       Desk.withdraw(session.id, id, by)
       "OK {id}"
     }
+    :correct(id, by, piece) => "OK {Desk.correct(session.id, id, by, piece)}"
     :show(id) => {
       (piece, _) = Desk.look_up(id) else fail Refusal.missing
       protocol.format_piece(id, piece)
