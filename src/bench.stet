@@ -141,6 +141,16 @@ pub fn Bench.piece(self, id: PieceId) -> read Piece? {
   @pieces.get(id - 1)
 }
 
+// Returns the values of a piece that can be logged again.
+pub fn Bench.filed_piece(self, id: PieceId) -> Piece {
+  claim succeeds == (@is_registered(id) and @filings.has(id))
+  claim if succeeds { result == @pieces[id - 1] }
+
+  @check_registered(id)
+  if not @filings.has(id) { fail Refusal.not_filed }
+  @pieces[id - 1]
+}
+
 pub fn Bench.progress(self, id: PieceId) -> Progress {
   claim match result {
     :withdrawn(withdrawal, filing) =>

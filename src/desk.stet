@@ -28,6 +28,7 @@ pub shared port Desk = SharedBench {
   acknowledge,
   withdraw,
   correct,
+  relog,
   look_up,
   list,
   counts,
@@ -215,6 +216,18 @@ pub fn SharedBench.correct(
 
   @wake_next_logger()
   replacement
+}
+
+pub fn SharedBench.relog(edit self, session: SessionId, id: PieceId, by: LoggerName) -> PieceId
+    fails Refusal | Unsaved {
+  // It's refused unless the piece is filed and isn't withdrawn, so never for an overlap.
+  spec before = (old @bench).ledger()
+  claim (fails Refusal) == not (before.is_registered(id) and before.filings.has(id))
+  claim if succeeds {
+    @bench.ledger() == before.after(:replaced(id, by, before.pieces[id - 1]))
+  }
+
+  @correct(session, id, by, @bench.filed_piece(id))
 }
 
 pub fn SharedBench.look_up(self, id: PieceId) -> (Piece, Progress)? {

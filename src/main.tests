@@ -308,13 +308,19 @@ test "a withdrawn piece frees its logger and its depths, and its record stays" {
   })
 }
 
-test "a withdrawn piece can't be withdrawn again or acknowledged, whatever it was before" {
+test "a withdrawn piece can't be changed or acknowledged, whatever it was before" {
   with_server(() => {
     register_pieces(3)
     expect send("ann", "TAKE ann\nACK 1 1/1\nTAKE ann").ends_with(piece_line(2))
     id = each(1..=3)
     expect send("ann", "WITHDRAW {id} cy") == "OK {id}"
-    for request in ["WITHDRAW {id} di", "ACK {id} 1/1", "ACK {id}"] {
+    for request in [
+      "WITHDRAW {id} di",
+      "CORRECT {id} di 0 9000 0 0",
+      "RELOG {id} di",
+      "ACK {id} 1/1",
+      "ACK {id}",
+    ] {
       expect send("ann", request) == "ERR withdrawn"
     }
 
@@ -365,6 +371,7 @@ test "a refused correction changes nothing, and takes no number" {
     expect send("rig", "CORRECT 9 cy 5 5 90 60") == "ERR interval"
     expect send("rig", "WITHDRAW 9 cy") == "ERR missing"
     expect send("rig", "WITHDRAW 2") == "ERR syntax"
+    expect send("rig", "RELOG 2 cy") == "ERR not_filed"
     expect send("rig", "STATUS") == "STATUS queued 3 held 0 filed 0"
     expect send("rig", "REGISTER 0 10 90 60") == "OK 4"
   })
@@ -408,6 +415,24 @@ test "the replacement of a filed piece joins the back of the queue" {
     if each(false, true) { restart(:kill) }
     expect send("office", "RESULTS 1") == "REPLACED 1 cy 3 FILED ann 10.00/20.00"
     expect_given_out([2, 3])
+  })
+}
+
+test "a piece with wrong results is logged again, and both results can be read" {
+  with_server(() => {
+    register_with_a_mistake()
+    expect send("ann", "TAKE ann").starts_with("PIECE 1 ")
+    expect send("rig", "RELOG 1 cy") == "ERR not_filed"
+    expect send("ann", "ACK 1 30/18") == "OK 1"
+    expect_given_out([2, 3])
+    expect exchange("bo", "TAKE bo\n", 10ms) == ""
+    expect send("rig", "RELOG 1 cy") == "OK 4"
+    expect already_received("bo") == "PIECE 4 1000 1450 90.00 60.00 90.00/0.00"
+    expect send("bo", "ACK 4 180/30") == "OK 4"
+    expect send("rig", "RESULTS 1") == "REPLACED 1 cy 4 FILED ann 30.00/18.00"
+    expect send("rig", "RESULTS 4") == "FILED 4 bo 180.00/30.00"
+    expect send("rig", "STATUS") == "STATUS queued 0 held 2 filed 1 withdrawn 1"
+    expect send("rig", "RELOG 1 cy") == "ERR withdrawn"
   })
 }
 

@@ -12,6 +12,7 @@ pub type Request =
   | acknowledge(PieceId, List<Orientation>)
   | withdraw(PieceId, by: LoggerName)
   | correct(PieceId, by: LoggerName, Piece)
+  | relog(PieceId, by: LoggerName)
   | show(PieceId)
   | results(PieceId)
   | list(Interval)
@@ -55,6 +56,10 @@ pub fn parse(line: [u8]) -> Request {
     "CORRECT" => match arguments {
       [id, name, _, _, _, _, ..] =>
         :correct(parse_id(id), parse_name(name), parse_piece(arguments[2..]))
+      else => fail Refusal.syntax
+    }
+    "RELOG" => match arguments {
+      [id, name] => :relog(parse_id(id), parse_name(name))
       else => fail Refusal.syntax
     }
     "SHOW" => :show(parse_lone_id(arguments))
@@ -195,6 +200,7 @@ pub fn format_refusal(refusal: Refusal) -> Text {
     :filed => "ERR filed"
     :not_held => "ERR not_held"
     :withdrawn => "ERR withdrawn"
+    :not_filed => "ERR not_filed"
     :held(logger) => "ERR held {logger}"
   }
 }

@@ -48,10 +48,11 @@ test "a piece is named by a number from 1" {
   expect parse("{command} {each("", "one", "1 2")}") fails :syntax
 }
 
-test "WITHDRAW takes a piece and a name" {
-  expect parse("WITHDRAW 2 cy") == :withdraw(2, "cy")
-  expect parse("WITHDRAW 0 cy") fails :range
-  expect parse("WITHDRAW {each("", "2", "cy 2", "2 c/y", "2 cy 5")}") fails :syntax
+test "WITHDRAW and RELOG take a piece and a name" {
+  expect parse("WITHDRAW 2 cy") == :withdraw(2, "cy") and parse("RELOG 2 cy") == :relog(2, "cy")
+  command = each("WITHDRAW", "RELOG")
+  expect parse("{command} 0 cy") fails :range
+  expect parse("{command} {each("", "2", "cy 2", "2 c/y", "2 cy 5")}") fails :syntax
 }
 
 test "CORRECT takes a piece, a name and the values of a REGISTER" {

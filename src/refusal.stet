@@ -13,6 +13,7 @@ pub type Refusal =
   | filed             // The piece's results have been filed already.
   | not_held          // This connection doesn't have the piece.
   | withdrawn         // The piece has been withdrawn or replaced.
+  | not_filed         // The piece has no results to log again.
   | held(LoggerName)  // Another connection has the piece, under that name.
 
 // Why a change that the rules allow wasn't made.

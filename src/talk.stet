@@ -134,6 +134,7 @@ fn respond(edit connection: listener.Connection, session: Session, request: Requ
       "OK {id}"
     }
     :correct(id, by, piece) => "OK {Desk.correct(session.id, id, by, piece)}"
+    :relog(id, by) => "OK {Desk.relog(session.id, id, by)}"
     :show(id) => {
       (piece, _) = Desk.look_up(id) else fail Refusal.missing
       protocol.format_piece(id, piece)
