@@ -441,16 +441,17 @@ test "a piece with wrong results is logged again, and both results can be read" 
 // Takes one of the model's steps on the real server, and returns the reply.
 fn play(step: Step) -> Text {
   match step {
-    :register(start, end, structures) => {
-      angles = structures.map(((alpha, beta)) => " {alpha}/{beta}")
-      send("rig", "REGISTER {start} {end} 90 60{angles.join("")}")
-    }
+    :register(start, end, structures) => send("rig", "REGISTER {values(start, end, structures)}")
     :take_next(logger) => send(logger.name, "TAKE {logger.name} 0")
     :wait_in_line(logger) => send(logger.name, "TAKE {logger.name}")
     :acknowledge(logger, id, results) => {
       angles = results.map(((strike, dip)) => " {strike}/{dip}")
       send(logger.name, "ACK {id}{angles.join("")}")
     }
+    :withdraw(logger, id) => send(logger.name, "WITHDRAW {id} for-{logger.name}")
+    :correct(logger, id, start, end, structures) =>
+      send(logger.name, "CORRECT {id} for-{logger.name} {values(start, end, structures)}")
+    :relog(logger, id) => send(logger.name, "RELOG {id} for-{logger.name}")
     :disconnect(logger) => {
       hang_up(logger.name)
       ""
@@ -480,6 +481,11 @@ fn play(step: Step) -> Text {
   }
 }
 
+fn values(start: Int, end: Int, structures: Structures) -> Text {
+  angles = structures.map(((alpha, beta)) => " {alpha}/{beta}")
+  "{start} {end} 90 60{angles.join("")}"
+}
+
 fn mistype(connection: Str) -> Text {
   reply = write_bytes(connection, "take {connection}\n", 1s)
   text = reply.bytes().utf8_lossy().trim_end()
@@ -497,7 +503,12 @@ fn hang_up(connection: Str) {
 // Takes the step on both, and compares its reply, what each logger is then sent, and the counts.
 fn compare(edit model: Model, step: Step) {
   // A request that's sent during a wait isn't read until the wait ends.
-  if step is :take_next(logger) | :wait_in_line(logger) | :acknowledge(logger, _, _) {
+  if step is :take_next(logger)
+      | :wait_in_line(logger)
+      | :acknowledge(logger, _, _)
+      | :withdraw(logger, _)
+      | :correct(logger, _, _, _, _)
+      | :relog(logger, _) {
     if model.line.has(logger.name) { return }
   }
 
@@ -532,6 +543,9 @@ type Attempt =
   | take_next(Logger)
   | wait_in_line(Logger)
   | acknowledge(Logger, piece: Small, Results)
+  | withdraw(Logger, piece: Small)
+  | correct(Logger, piece: Small, start: Small, end: Small, Structures)
+  | relog(Logger, piece: Small)
   | disconnect(Logger)
   | press_enter(Logger)
   | mistype(Logger)
@@ -548,6 +562,9 @@ fn step_of(attempt: Attempt) -> Step {
     :take_next(logger) => :take_next(logger)
     :wait_in_line(logger) => :wait_in_line(logger)
     :acknowledge(logger, id, results) => :acknowledge(logger, id, results)
+    :withdraw(logger, id) => :withdraw(logger, id)
+    :correct(logger, id, start, end, structures) => :correct(logger, id, start, end, structures)
+    :relog(logger, id) => :relog(logger, id)
     :disconnect(logger) => :disconnect(logger)
     :press_enter(logger) => :press_enter(logger)
     :mistype(logger) => :mistype(logger)
@@ -581,9 +598,27 @@ type Event =
   | finish(Logger, Bearing)
   | leave(Logger)
   | fumble(Logger)
+  | amend(Logger, Amendment, pick: Small)
   | fill_disk
   | free_disk
   | restart(Stop)
+
+type Amendment = withdraw | correct | relog
+
+// The logger amends its own piece, or picks one of those that nobody has.
+fn amendment_step(logger: Logger, amendment: Amendment, pick: Small, model: Model) -> Step? {
+  others = model.queue + model.filed.keys().filter(id => not model.withdrawn.has(id))
+  choices = if model.held.get(logger.name) is some(own) { [own] + others } else { others }
+  if choices.is_empty() { return none }
+
+  id = choices[pick % choices.size]
+  core = model.cores[id - 1]
+  match amendment {
+    :withdraw => :withdraw(logger, id)
+    :correct => :correct(logger, id, core.start, core.end, [(pick, 10)])
+    :relog => :relog(logger, id)
+  }
+}
 
 fn steps_of(event: Event, model: Model) -> List<Step> {
   match event {
@@ -596,6 +631,12 @@ fn steps_of(event: Event, model: Model) -> List<Step> {
     }
     :leave(logger) => [:disconnect(logger), :wait_in_line(logger)]
     :fumble(logger) => [:press_enter(logger), :mistype(logger)]
+    :amend(logger, amendment, pick) => if amendment_step(logger, amendment, pick, model)
+        is some(step) {
+      [step]
+    } else {
+      []
+    }
     :fill_disk => [:fill_disk]
     :free_disk => [:free_disk]
     :restart(stop) => [Step.restart(stop)] + Logger.all.map(logger => Step.wait_in_line(logger))
@@ -635,18 +676,11 @@ test "a full disk delays the saving of dropped pieces' places, and loses none of
   })
 }
 
-test "loggers that work at the same time get distinct pieces, as if they had taken turns" {
-  scripts: List<List<Step>> = [
-    [:register(1, 2, []), :register(2, 3, []), :results(1), :results(2)],
-    [:take_next(:ann), :acknowledge(:ann, 1, []), :take_next(:ann), :acknowledge(:ann, 2, [])],
-    [:take_next(:bo), :disconnect(:bo), :take_next(:bo), :acknowledge(:bo, 1, [])],
-    [:take_next(:cy), :acknowledge(:cy, 2, []), :disconnect(:cy), :take_next(:cy)],
-    [:mistype(:di), :take_next(:di), :mistype(:di), :acknowledge(:di, 1, [])],
-  ]
-
+// Runs the scripts at the same time, and expects replies that the model gives in some order.
+fn expect_turns(head_start: [Step], scripts: [List<Step>]) {
   with_server(() => {
     var model = Model {}
-    expect play(:register(0, 1, [])) == model.reply_to(:register(0, 1, []))
+    for step in head_start { expect play(step) == model.reply_to(step) }
 
     timing = Timing { gaps: [0s, 1ms, 100ms] }
     calls = simulate(only: [], () => tasks.map(scripts, script => {
@@ -660,6 +694,30 @@ test "loggers that work at the same time get distinct pieces, as if they had tak
     )
     expect violation is none
   })
+}
+
+test "loggers that work at the same time get distinct pieces, as if they had taken turns" {
+  scripts: List<List<Step>> = [
+    [:register(1, 2, []), :register(2, 3, []), :results(1), :results(2)],
+    [:take_next(:ann), :acknowledge(:ann, 1, []), :take_next(:ann), :acknowledge(:ann, 2, [])],
+    [:take_next(:bo), :disconnect(:bo), :take_next(:bo), :acknowledge(:bo, 1, [])],
+    [:take_next(:cy), :acknowledge(:cy, 2, []), :disconnect(:cy), :take_next(:cy)],
+    [:mistype(:di), :take_next(:di), :mistype(:di), :acknowledge(:di, 1, [])],
+  ]
+
+  expect_turns([:register(0, 1, [])], scripts)
+}
+
+test "corrections that race with loggers and each other act as if they had taken turns" {
+  scripts: List<List<Step>> = [
+    [:take_next(:ann), :correct(:ann, 1, 0, 2, []), :acknowledge(:ann, 3, []), :disconnect(:ann)],
+    [:take_next(:bo), :acknowledge(:bo, 2, []), :acknowledge(:bo, 1, []), :take_next(:bo)],
+    [:correct(:cy, 1, 0, 3, []), :relog(:cy, 2), :withdraw(:cy, 3)],
+    [:correct(:di, 2, 2, 5, []), :withdraw(:di, 1), :relog(:di, 1)],
+    [:list(0, 9), :results(1), :list(0, 9), :status],
+  ]
+
+  expect_turns([:register(0, 1, []), :register(4, 5, [])], scripts)
 }
 
 // ## Restarts and a bad disk
@@ -1026,9 +1084,10 @@ test "a refused request doesn't establish a connection" {
 }
 
 // Random bytes are seldom a command, so these lines also start with one, and have extreme numbers.
+// WITHDRAW and CORRECT may take a piece too, and have a test of their own.
 const openings: List<Text> = [
-  "", "REGISTER", "TAKE", "ORIENT", "ORIENT 90 60", "SHOW", "RESULTS", "LIST", "STATUS", "ACK",
-  "ACK 1",
+  "", "REGISTER", "TAKE", "ORIENT", "ORIENT 90 60", "SHOW", "RESULTS", "LIST", "STATUS", "RELOG",
+  "RELOG 1", "ACK", "ACK 1",
 ]
 
 type Word =
@@ -1067,6 +1126,25 @@ test "no line takes a piece from its logger, except an ACK that files it" (words
       }
 
       expect send("ann", "RESULTS 1") == "HELD 1 ann"
+    }
+  })
+}
+
+test "a WITHDRAW or a CORRECT takes a piece only from its sender, and says so" (words: List<Word>) {
+  with_server(() => {
+    give_ann_the_first_piece()
+    opening = each("WITHDRAW", "WITHDRAW 1 cy", "CORRECT", "CORRECT 1 cy", "CORRECT 1 cy 0 9 0 0")
+    line = concat([line_of(opening, words), "\n"])
+    expect write_bytes("rig", line, 1s).bytes().starts_with("ERR ")
+    expect send("rig", "RESULTS 1") == "HELD 1 ann"
+
+    reply = write_bytes("ann", line, 1s).bytes().utf8_lossy()
+    if reply.starts_with("ERR ") {
+      expect send("ann", "RESULTS 1") == "HELD 1 ann"
+    } else if opening.starts_with("WITHDRAW") {
+      expect reply == "OK 1\n" and send("ann", "RESULTS 1").starts_with("WITHDRAWN 1 ")
+    } else {
+      expect reply == "OK 2\n" and send("ann", "RESULTS 2") == "HELD 2 ann"
     }
   })
 }

@@ -17,6 +17,9 @@ pub type Step =
   | take_next(Logger)
   | wait_in_line(Logger)
   | acknowledge(Logger, piece: Size, Results)
+  | withdraw(Logger, piece: Size)
+  | correct(Logger, piece: Size, start: Size, end: Size, Structures)
+  | relog(Logger, piece: Size)
   | disconnect(Logger)
   | press_enter(Logger)
   | mistype(Logger)
@@ -33,11 +36,13 @@ pub data Core { start: Int, end: Int, structures: Structures }
 pub data Model {
   cores: List<Core> = [],
   queue: List<Int> = [],
-  dropped: List<Int> = [],  // The latest is first.
+  arrivals: List<Int> = [],  // The order in which pieces joined the queue.
+  dropped: List<Int> = [],   // The latest is first.
   is_disk_full: Bool = false,
   dropped_on_full_disk: Size = 0,
   held: Map<Text, Int> = Map(),
   filed: Map<Int, Text> = Map(),
+  withdrawn: Map<Int, Text> = Map(),  // How RESULTS begins for each.
   line: List<Text> = [],
   established: List<Text> = [],
   unread_slips: List<Text> = [],  // A waiting logger is here once for each line that it mistyped.
@@ -50,6 +55,10 @@ pub fn Model.reply_to(edit self, step: Step) -> Text {
     :take_next(logger) => @tell(logger.name, @take_next(logger.name))
     :wait_in_line(logger) => @wait_in_line(logger.name)
     :acknowledge(logger, id, results) => @tell(logger.name, @acknowledge(logger.name, id, results))
+    :withdraw(logger, id) => @tell(logger.name, @withdraw(logger.name, id))
+    :correct(logger, id, start, end, structures) =>
+      @tell(logger.name, @correct(logger.name, id, Core { start, end, structures }))
+    :relog(logger, id) => @tell(logger.name, @relog(logger.name, id))
     :press_enter(_) => ""
     :mistype(logger) => @mistype(logger.name)
     :disconnect(logger) => {
@@ -59,7 +68,7 @@ pub fn Model.reply_to(edit self, step: Step) -> Text {
     :show(id) => @show(id)
     :results(id) => @results(id)
     :list(from, to) => @list(from, to)
-    :status => "STATUS queued {@queue.size} held {@held.size} filed {@filed.size}"
+    :status => @status()
     :fill_disk => {
       @is_disk_full = true
       ""
@@ -108,7 +117,9 @@ fn Model.pieces_between(self, from: Int, to: Int) -> List<Int> {
   var ids = List<Int>()
   for millimetre in from..to {
     for at, core in @cores {
-      if core.start <= millimetre < core.end { ids.push_unique(at + 1) }
+      if core.start <= millimetre < core.end and not @withdrawn.has(at + 1) {
+        ids.push_unique(at + 1)
+      }
     }
   }
 
@@ -127,7 +138,66 @@ fn Model.register(edit self, core: Core) -> Text {
   if @is_disk_full { return "ERR disk" }
   @cores.push(core)
   @queue.push(@cores.size)
+  @arrivals.push(@cores.size)
   "OK {@cores.size}"
+}
+
+// Why this logger may not withdraw or replace the piece, if it may not.
+fn Model.objection(self, logger: Str, id: Int, needs_results: Bool = false) -> Text? {
+  if id == 0 { return "ERR range" }
+  if id > @cores.size { return "ERR missing" }
+  if @withdrawn.has(id) { return "ERR withdrawn" }
+  if needs_results and not @filed.has(id) { return "ERR not_filed" }
+  for other, held in @held {
+    if held == id and other != logger { return "ERR held {other}" }
+  }
+
+  none
+}
+
+fn Model.withdraw(edit self, logger: Str, id: Int) -> Text {
+  if @objection(logger, id) is some(refusal) { return refusal }
+  if @is_disk_full { return "ERR disk" }
+
+  @withdrawn[id] = "WITHDRAWN {id} for-{logger}"
+  @queue.retain(queued => queued != id)
+  @held.retain((_, held) => held != id)
+  "OK {id}"
+}
+
+fn Model.correct(edit self, logger: Str, id: Int, core: Core) -> Text {
+  if id != 0 and core.end <= core.start { return "ERR interval" }
+  if @objection(logger, id) is some(refusal) { return refusal }
+  for other in @pieces_between(core.start, core.end) {
+    if other != id { return "ERR overlap {other}" }
+  }
+
+  if @is_disk_full { return "ERR disk" }
+
+  @cores.push(core)
+  replacement = @cores.size
+  @withdrawn[id] = "REPLACED {id} for-{logger} {replacement}"
+  if @filed.has(id) {
+    @queue.push(replacement)
+    @arrivals.push(replacement)
+  } else {
+    renumber(edit @queue, id, replacement)
+    renumber(edit @arrivals, id, replacement)
+    renumber(edit @dropped, id, replacement)
+    if @held.get(logger) == id { @held[logger] = replacement }
+  }
+
+  "OK {replacement}"
+}
+
+fn renumber(edit ids: List<Int>, from: Int, to: Int) {
+  for edit id in ids {
+    if id == from { id = to }
+  }
+}
+
+fn Model.relog(edit self, logger: Str, id: Int) -> Text {
+  @objection(logger, id, needs_results: true) else @correct(logger, id, @cores[id - 1])
 }
 
 fn Model.take_next(edit self, logger: Str) -> Text {
@@ -149,6 +219,7 @@ fn Model.wait_in_line(edit self, logger: Str) -> Text {
 fn Model.acknowledge(edit self, logger: Str, id: Int, results: Results) -> Text {
   if id == 0 { return "ERR range" }
   if id > @cores.size { return "ERR missing" }
+  if @withdrawn.has(id) { return "ERR withdrawn" }
   if @filed.has(id) { return "ERR filed" }
   if @held.get(logger) != id { return "ERR not_held" }
   if results.size != @cores[id - 1].structures.size { return "ERR count" }
@@ -175,7 +246,7 @@ fn Model.free_disk(edit self) {
   @dropped_on_full_disk = 0
 }
 
-// Pieces that were ever dropped come first, and then the rest in the order of their registration.
+// Pieces that were ever dropped come first, and then the rest in the order of their arrival.
 // A drop is forgotten only if the disk has been full ever since.
 fn Model.restart(edit self) {
   @dropped.remove_range(0, @dropped_on_full_disk)
@@ -185,8 +256,8 @@ fn Model.restart(edit self) {
   @established.clear()
   @unread_slips.clear()
   @queue.clear()
-  for id in @dropped + List.filled_by(@cores.size, at => at + 1) {
-    if not @filed.has(id) { @queue.push_unique(id) }
+  for id in @dropped + @arrivals {
+    if not @filed.has(id) and not @withdrawn.has(id) { @queue.push_unique(id) }
   }
 }
 
@@ -199,10 +270,20 @@ fn Model.show(self, id: Int) -> Text {
 
 fn Model.results(self, id: Int) -> Text {
   if id == 0 { return "ERR range" }
+  if @withdrawn.get(id) is some(record) {
+    return if @filed.get(id) is some(filing) { "{record} FILED {filing}" } else { record }
+  }
+
   if @filed.get(id) is some(filing) { return "FILED {id} {filing}" }
   for logger, held in @held {
     if held == id { return "HELD {id} {logger}" }
   }
 
   if @queue.has(id) { "QUEUED {id}" } else { "ERR missing" }
+}
+
+fn Model.status(self) -> Text {
+  filed = @filed.count((id, _) => not @withdrawn.has(id))
+  withdrawn = if @withdrawn.is_empty() { "" } else { " withdrawn {@withdrawn.size}" }
+  "STATUS queued {@queue.size} held {@held.size} filed {filed}{withdrawn}"
 }
