@@ -1,5 +1,8 @@
+import codec
 import system { FakeDisk }
+import ./bench { Holder, SessionId }
 import ./piece { Filing, Interval, Piece }
+import ./protocol
 
 with Fs, Disk, FileInfo, FileControl = FakeDisk.new()
 
@@ -36,4 +39,26 @@ test "a record that can't be read, or that breaks a rule, isn't skipped" {
   write_log([registration(), filing_by("ann"), bad_record])
   var bench = Bench.new()
   expect exit_code_of_opening(edit bench) == 4
+}
+
+// The bench wrote these before it had corrections. They register three pieces, file the first and
+// put back the third.
+const old_records: List<Text> = [
+  "c1888984a54b088d409ae5a382241ff46119aa0519e803197017192823a1022030464b19282300",
+  "c1888984a54b088d409ae5a382241ff46119384a19aa0519701719282360",
+  "c1888984a54b088d409ae5a382241ff46119b04f19204e39a117199f8c60",
+  "c282070182ef82d1ab43616e6ea102d85ffb8a19b80b195046",
+  "c10c8303",
+]
+
+test "a log from before there were corrections opens as it was" {
+  write_log(old_records.map(hex => codec.from_hex(hex) else panic("that's hex")))
+  var bench = Bench.new()
+  expect exit_code_of_opening(edit bench) is none
+  expect protocol.format_counts(bench.counts()) == "STATUS queued 2 held 0 filed 1"
+  expect protocol.format_progress(1, bench.progress(1)) == "FILED 1 ann 180.00/30.00"
+  expect [1, 3].map(id => protocol.format_piece(id, bench.piece(id) else panic("it's missing")))
+    == ["PIECE 1 1000 1450 90.00 60.00 90.00/0.00", "PIECE 3 20000 20400 359.99 -60.50"]
+  expect [1, 2].map(session => bench.hand_out(Holder { session: SessionId(session), logger: "bo" }))
+    == [3, 2]
 }

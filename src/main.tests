@@ -846,6 +846,46 @@ test "a piece that's filed before its move is saved leaves a log that opens" {
   })
 }
 
+test "on a full disk, a correction is refused last of all, and changes nothing" {
+  with_server(() => {
+    register_pieces(2)
+    expect send("ann", "TAKE ann\nACK 1 10/20\nTAKE ann").ends_with(piece_line(2))
+    set_disk_fault(:full)
+    for request in ["WITHDRAW 2 cy", "CORRECT 2 cy 1000 1500 90 60", "RELOG 1 cy"] {
+      expect send("ann", request) == "ERR disk"
+    }
+
+    expect send("ann", "CORRECT 2 cy 0 1500 90 60") == "ERR overlap 1"
+    expect send("rig", "WITHDRAW 2 cy") == "ERR held ann"
+    expect send("rig", "STATUS") == "STATUS queued 0 held 1 filed 1"
+    expect send("rig", "LIST 0 9000") == "LISTED 1:0-1000 2:1000-2000"
+
+    set_disk_fault(:ok)
+    wait(5s)
+    expect send("rig", "RELOG 1 cy") == "OK 3"
+  })
+}
+
+test "a piece that's withdrawn or corrected before its move is saved leaves the right queue" {
+  with_server(() => {
+    register_pieces(3)
+    for i, name in ["ann", "bo", "cy"] { expect send(name, "TAKE {name}") == piece_line(i + 1) }
+    set_disk_fault(:full)
+    for name in ["bo", "cy"] {
+      close(name)
+      wait(10ms)
+    }
+
+    set_disk_fault(:ok)
+    wait(200ms)
+    is_corrected = each(false, true)
+    request = if is_corrected { "CORRECT 2 di 1000 1500 90 60" } else { "WITHDRAW 2 di" }
+    expect send("rig", request) == if is_corrected { "OK 4" } else { "OK 2" }
+    restart(each(Stop.all))
+    expect_given_out(if is_corrected { [3, 4, 1] } else { [3, 1] })
+  })
+}
+
 test "nobody hears of a piece before it's on the disk" {
   with_server(() => {
     expect send("ann", "TAKE ann") == ""
@@ -878,7 +918,7 @@ test "a change that can't be synced isn't confirmed" {
   })
 }
 
-// These two run many times, with a crash, a power failure or a bad disk at each step in turn.
+// These run many times, with a crash, a power failure or a bad disk at each step in turn.
 test "whatever fails, a confirmed piece is kept, and a retry doesn't register it twice" {
   with_server(() => {
     reply = simulate(() => send("rig", registration(1)))
@@ -907,6 +947,38 @@ test "whatever fails, confirmed results are kept, and a piece is filed just once
     restart(:power_loss)
     expect send("office", "RESULTS 1")
       == if was_filed { "FILED 1 ann 10.00/20.00" } else { "FILED 1 bo 30.00/40.00" }
+  })
+}
+
+test "whatever fails, a correction is all or nothing, and a retry doesn't make it twice" {
+  with_server(() => {
+    register_pieces(1)
+    expect send("ann", "TAKE ann\nACK 1 10/20").ends_with("OK 1")
+    request = "CORRECT 1 cy 0 900 90 60"
+    reply = simulate(() => send("rig", request))
+
+    wait(5s)
+    listed = send("new rig", "LIST 0 9000")
+    was_made = listed == "LISTED 2:0-900"
+    expect was_made or (listed == "LISTED 1:0-1000" and reply != "OK 2")
+    expect send("new rig", request) == if was_made { "ERR withdrawn" } else { "OK 2" }
+
+    restart(:power_loss)
+    expect send("office", "RESULTS 1") == "REPLACED 1 cy 2 FILED ann 10.00/20.00"
+    expect send("office", "STATUS") == "STATUS queued 1 held 0 filed 0 withdrawn 1"
+  })
+}
+
+test "whatever fails, a confirmed withdrawal is kept" {
+  with_server(() => {
+    register_pieces(1)
+    reply = simulate(() => send("rig", "WITHDRAW 1 cy"))
+
+    wait(5s)
+    retry = send("new rig", "WITHDRAW 1 cy")
+    expect retry == "ERR withdrawn" or (retry == "OK 1" and reply != "OK 1")
+    restart(:power_loss)
+    expect send("bo", "TAKE bo 0") == "NONE"
   })
 }
 
