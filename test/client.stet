@@ -19,7 +19,7 @@ pub fn stop_server(take server: exec.Child) {
 pub fn reply_to(socket: net.Conn, request: Str) -> Text {
   var connection = listener.wrap_outgoing(socket.id(), 2m)
   connection.send("{request}\n")
-  connection.read_line(4_096).utf8_lossy()
+  connection.read_line(8_192).utf8_lossy()  // A listing may be longer than any request.
 }
 
 // Sends a request, and returns what follows `prefix` in the reply.
