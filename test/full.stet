@@ -102,6 +102,10 @@ fn log_until_full(bo: net.Conn, first: Int) -> Int {
     _ = ask(bo, "TAKE bo 0", "PIECE {id} ")
     reply = reply_to(bo, "ACK {id}{angles()}")
     if reply == "ERR full" {
+      for request in ["WITHDRAW {id} bo", "CORRECT {id} bo {id} {id + 1} 0 0", "RELOG 1 bo"] {
+        expect_reply(bo, request, "ERR full")
+      }
+
       expect_reply(bo, "RESULTS {id}", "HELD {id} bo")
       return id
     }
