@@ -5,7 +5,7 @@ must only panic explicitly
 
 import bytes { Bytes }
 import ./angles { Orientation }
-import ./depths { Depths, Listing }
+import ./depths { Depths, Listing, Span }
 import ./ledger { Ledger, all_but }
 import ./piece { Filing, Interval, LoggerName, Piece, PieceId, Withdrawal, overlaps }
 import ./queue { Queue }
@@ -50,14 +50,15 @@ pub type Bench {
   }
   claim @depths.indexes(@pieces, @withdrawals)
 
-  // No piece is lost: the queue has each piece that isn't filed or withdrawn, once, and nothing
-  // else.
-  claim every id: PieceId {
-    copies_in(@queue, id) == if @is_to_be_logged(id) { 1 } else { 0 }
-  }
+  // No piece is lost: the queue has each piece that isn't filed or withdrawn, and nothing else.
+  claim every id: PieceId { @queue.items().has(id) == @is_to_be_logged(id) }
 
   claim @queue.size + @filed_count() + @withdrawals.size == @pieces.size
-  claim every id, _ in @withdrawals { id <= @pieces.size }
+
+  // The record of a correction always leads on to a later piece.
+  claim every id, withdrawal in @withdrawals {
+    id <= @pieces.size and if withdrawal.replacement is some(later) { id < later <= @pieces.size }
+  }
 
   // Only such a piece is held, and a session holds at most one.
   claim every id, _ in @holders { @is_to_be_logged(id) }
@@ -120,6 +121,19 @@ pub spec fn Bench.is_held_by_another(self, session: SessionId, id: PieceId) -> B
   @holders.get(id) is some(holder) and holder.session != session
 }
 
+spec fn Bench.is_shallowest_overlap(
+  self,
+  id: PieceId,
+  interval: Interval,
+  ignored: PieceId?,
+) -> Bool {
+  id != ignored and @ledger().occupies(id, interval) and every other: PieceId {
+    if other != ignored and @ledger().occupies(other, interval) {
+      @pieces[id - 1].interval.start <= @pieces[other - 1].interval.start
+    }
+  }
+}
+
 // Every piece but this one has the holder that it had before.
 spec fn Bench.keeps_other_holders(self, before: Bench, id: PieceId) -> Bool {
   every other: PieceId {
@@ -165,7 +179,29 @@ pub fn Bench.progress(self, id: PieceId) -> Progress {
   if @holders.get(id) is some(holder) { :held(holder.logger) } else { :queued }
 }
 
-pub fn Bench.list(self, interval: Interval) -> Listing { @depths.list(interval) }
+pub fn Bench.list(self, interval: Interval) -> Listing {
+  // It lists only pieces that have some of these depths and aren't withdrawn, shallowest first.
+  claim every span in result.spans {
+    @ledger().occupies(span.piece, interval) and span.interval == @pieces[span.piece - 1].interval
+  }
+
+  claim result.is_in_order() and result.spans.size <= 100
+
+  // It says that there are more exactly when it leaves one out, which is past the last of 100.
+  claim every id: PieceId {
+    if @ledger().occupies(id, interval) {
+      result.spans.any(span => span.piece == id) or result.stops_before(@pieces[id - 1].interval)
+    }
+  }
+
+  claim if result.has_more {
+    any id: PieceId {
+      @ledger().occupies(id, interval) and result.stops_before(@pieces[id - 1].interval)
+    }
+  }
+
+  @depths.list(interval)
+}
 
 pub fn Bench.held_by(self, session: SessionId) -> PieceId? {
   claim if result is some(id) { @holds(session, id) }
@@ -222,20 +258,14 @@ pub fn Bench.register(edit self, piece: Piece, save: fn(Change) fails Unsaved) -
 
   // The refusal names the shallowest of those.
   claim every named: PieceId {
-    if fails Refusal.overlap(named) {
-      @ledger().occupies(named, piece.interval) and every other: PieceId {
-        if @ledger().occupies(other, piece.interval) {
-          @pieces[named - 1].interval.start <= @pieces[other - 1].interval.start
-        }
-      }
-    }
+    if fails Refusal.overlap(named) { @is_shallowest_overlap(named, piece.interval, ignored: none) }
   }
 
-  if @depths.overlapping(piece.interval) is some(other) { fail Refusal.overlap(other) }
+  @check_no_overlap(piece.interval, ignored: none)
   save(:registered(piece))
 
   id = @pieces.size + 1
-  @depths.add(piece.interval, id)
+  @depths.add(Span { interval: piece.interval, piece: id })
   @pieces.push(piece)
   @queue.push_back(id)
   id
@@ -357,6 +387,10 @@ pub fn Bench.correct(
     == (not (old self).ledger().allows(:replaced(id, by, piece))
       or (old self).is_held_by_another(session, id))
 
+  claim every named: PieceId {
+    if fails Refusal.overlap(named) { @is_shallowest_overlap(named, piece.interval, ignored: id) }
+  }
+
   // It's all or nothing.
   claim if succeeds {
     @ledger() == (old self).ledger().after(:replaced(id, by, piece))
@@ -377,8 +411,11 @@ pub fn Bench.correct(
 
   @check_registered(id)
   @check_no_other_holder(session, id)
+  @check_no_overlap(piece.interval, ignored: id)
+  save(:replaced(id, by, piece))
+
   holder = @holders.get(id)
-  replacement = @replace(id, by, piece, save)
+  replacement = @replace(id, by, piece)
   if holder is some(same_holder) { @holders[replacement] = same_holder }
   replacement
 }
@@ -408,7 +445,8 @@ pub fn Bench.replay(edit self, change: Change) {
     }
     :replaced(id, by, piece) => {
       @check_registered(id)
-      _ = @replace(id, by, piece, _ => {})
+      @check_no_overlap(piece.interval, ignored: id)
+      _ = @replace(id, by, piece)
     }
   }
 }
@@ -427,6 +465,15 @@ fn Bench.check_no_other_holder(self, session: SessionId, id: PieceId) {
   if @holders.get(id) is some(holder) and holder.session != session {
     fail Refusal.held(holder.logger)
   }
+}
+
+fn Bench.check_no_overlap(self, interval: Interval, ignored: PieceId?) {
+  claim succeeds == every id: PieceId { id == ignored or not @ledger().occupies(id, interval) }
+  claim every named: PieceId {
+    if fails Refusal.overlap(named) { @is_shallowest_overlap(named, interval, ignored) }
+  }
+
+  if @depths.overlapping(interval, ignored) is some(other) { fail Refusal.overlap(other.piece) }
 }
 
 fn Bench.file(edit self, id: PieceId, filing: Filing, save: fn(Change) fails Unsaved) {
@@ -450,33 +497,53 @@ fn Bench.put_back(edit self, id: PieceId) {
 
 fn Bench.retire(edit self, id: PieceId, by: LoggerName) {
   proved require @is_registered(id)
+  claim @ledger() == (old self).ledger().after(:withdrawn(id, by))
+  claim identical(@filings, old @filings) and @keeps_other_holders(old self, id)
 
+  @depths.remove(Span { interval: @pieces[id - 1].interval, piece: id })
   @withdrawals[id] = Withdrawal { by, replacement: none }
-  @depths.remove(@pieces[id - 1].interval)
+  proof withdrawing_a_piece(@filings, old @withdrawals, @withdrawals, id)
   @holders.swap_remove(id)
   if not @filings.has(id) { @queue.remove(id) }
 }
 
-fn Bench.replace(
-  edit self,
-  id: PieceId,
-  by: LoggerName,
-  piece: Piece,
-  save: fn(Change) fails Unsaved,
-) -> PieceId {
-  proved require @is_registered(id)
-
-  if @depths.overlapping(piece.interval, ignored: id) is some(other) { fail Refusal.overlap(other) }
-  save(:replaced(id, by, piece))
+fn Bench.replace(edit self, id: PieceId, by: LoggerName, piece: Piece) -> PieceId {
+  proved require @ledger().allows(:replaced(id, by, piece))
+  claim @ledger() == (old self).ledger().after(:replaced(id, by, piece))
+  claim result == @pieces.size and @is_free(result) and not @is_registered(id)
+  claim identical(@filings, old @filings) and @keeps_other_holders(old self, id)
 
   replacement = @pieces.size + 1
+  @depths.remove(Span { interval: @pieces[id - 1].interval, piece: id })
   @withdrawals[id] = Withdrawal { by, replacement }
-  @depths.remove(@pieces[id - 1].interval)
-  @depths.add(piece.interval, replacement)
+  proof withdrawing_a_piece(@filings, old @withdrawals, @withdrawals, id)
+  @depths.add(Span { interval: piece.interval, piece: replacement })
   @pieces.push(piece)
   @holders.swap_remove(id)
   if @filings.has(id) { @queue.push_back(replacement) } else { @queue.replace(id, replacement) }
   replacement
 }
 
-spec fn copies_in(queue: Queue, id: PieceId) -> Int { queue.items().count(queued => queued == id) }
+// A withdrawal takes one from the count of filed pieces, if the piece was filed.
+proof fn withdrawing_a_piece(
+  filings: Map<PieceId, Filing>,
+  before: Map<PieceId, Withdrawal>,
+  after: Map<PieceId, Withdrawal>,
+  id: PieceId,
+) {
+  require not before.has(id),
+    every other: PieceId { after.has(other) == (before.has(other) or other == id) }
+  claim filings.keys().count(filed => not after.has(filed))
+    == filings.keys().count(filed => not before.has(filed)) - Int(filings.has(id))
+
+  if filings.keys().find(id) is some(at) {
+    count_differs_at(
+      filings.keys(),
+      at,
+      filed => not after.has(filed),
+      filed => not before.has(filed),
+    )
+  } else {
+    count_same(filings.keys(), filed => not after.has(filed), filed => not before.has(filed))
+  }
+}

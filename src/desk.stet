@@ -180,8 +180,9 @@ pub fn SharedBench.withdraw(edit self, session: SessionId, id: PieceId, by: Logg
   claim succeeds == any journal.save(change) returned _ { change == :withdrawn(id, by) }
   claim (fails Unsaved) == (journal.save failed _)
 
-  // No other session loses its piece.
-  claim if (old @bench).is_held_by_another(session, id) { fails Refusal }
+  // It's refused unless the piece is registered, and no session but this very one has it.
+  claim (fails Refusal)
+    == (not (old @bench).ledger().is_registered(id) or (old @bench).is_held_by_another(session, id))
 
   @bench.withdraw(session, id, by, journal.save)
   proof ledger.removing_a_piece(@logged_queue, @unsaved_moves, id)
@@ -199,13 +200,26 @@ pub fn SharedBench.correct(
   claim succeeds == any journal.save(change) returned _ { change == :replaced(id, by, piece) }
   claim (fails Unsaved) == (journal.save failed _)
 
-  // No other session loses its piece.
-  claim if (old @bench).is_held_by_another(session, id) { fails Refusal }
+  // It's refused as a withdrawal is, or if the replacement overlaps some other piece.
+  claim (fails Refusal)
+    == (not (old @bench).ledger().allows(:replaced(id, by, piece))
+      or (old @bench).is_held_by_another(session, id))
+  claim if succeeds {
+    result == @bench.ledger().pieces.size
+      and @bench.holds(session, result) == (old @bench).holds(session, id)
+  }
 
+  prove every queued in @logged_queue + @unsaved_moves { @bench.ledger().queue.has(queued) }
+  prove every queued in @logged_queue + @unsaved_moves { queued <= @bench.ledger().pieces.size }
   replacement = @bench.correct(session, id, by, piece, journal.save)
 
   // The replacement takes the piece's place, even one that the disk hasn't taken yet.
+  proof ledger.adding_a_piece(@logged_queue, @unsaved_moves, replacement)
+  proof ledger.replacing_a_piece(@logged_queue, @unsaved_moves, id, replacement)
+  spec moves = @unsaved_moves
   @unsaved_moves = @unsaved_moves.map(moved => if moved == id { replacement } else { moved })
+  prove @unsaved_moves == replacing(moves, id, replacement)
+  prove if @bench.ledger().filings.has(id) { @unsaved_moves == moves }
   @logged_queue = proof_only(
     if @bench.ledger().filings.has(id) {
       @logged_queue + [replacement]
@@ -240,7 +254,11 @@ pub fn SharedBench.look_up(self, id: PieceId) -> (Piece, Progress)? {
   (try @bench.piece(id), @bench.progress(id))
 }
 
-pub fn SharedBench.list(self, interval: Interval) -> Listing { @bench.list(interval) }
+pub fn SharedBench.list(self, interval: Interval) -> Listing {
+  claim result == @bench.list(interval)
+
+  @bench.list(interval)
+}
 
 pub fn SharedBench.counts(self) -> Counts { @bench.counts() }
 

@@ -108,6 +108,34 @@ pub proof fn saving_a_move(queue: [PieceId], moved: [PieceId], id: PieceId) {
   leaving_out(queue, moved, id)
 }
 
+pub proof fn adding_a_piece(queue: [PieceId], moved: [PieceId], id: PieceId) {
+  require not moved.has(id)
+  claim moved_to_front(queue, moved) + [id] == moved_to_front(queue + [id], moved)
+}
+
+pub proof fn replacing_a_piece(
+  queue: [PieceId],
+  moved: [PieceId],
+  id: PieceId,
+  replacement: PieceId,
+) {
+  require not queue.has(replacement) and not moved.has(replacement)
+  claim replacing(moved_to_front(queue, moved), id, replacement)
+    == moved_to_front(replacing(queue, id, replacement), replacing(moved, id, replacement))
+
+  replacing_the_rest(queue, moved, id, replacement)
+}
+
+proof fn replacing_the_rest(queue: [PieceId], moved: [PieceId], id: PieceId, replacement: PieceId) {
+  require not queue.has(replacement) and not moved.has(replacement)
+  claim replacing(not_in(queue, moved), id, replacement)
+    == not_in(replacing(queue, id, replacement), replacing(moved, id, replacement))
+
+  if queue.size > 0 {
+    replacing_the_rest(queue[..queue.size - 1], moved, id, replacement)
+  }
+}
+
 // Leaving out both `moved` and `id` gives the same queue, whichever way it's done.
 proof fn leaving_out(queue: [PieceId], moved: [PieceId], id: PieceId) {
   spec rest = not_in(queue, moved + [id])

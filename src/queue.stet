@@ -13,7 +13,7 @@ pub type Queue {
   pub readonly size: Size = 0,
   order: ProofOnly<List<PieceId>> = proof_only([]),
 }
-  claim @size == @order.size and @size < @links.size
+  claim @size == @order.size and ends < @links.size
   claim every id in @order { id < @links.size }
 
   // No piece is in the queue twice.
