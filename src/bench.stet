@@ -535,15 +535,4 @@ proof fn withdrawing_a_piece(
     every other: PieceId { after.has(other) == (before.has(other) or other == id) }
   claim filings.keys().count(filed => not after.has(filed))
     == filings.keys().count(filed => not before.has(filed)) - Int(filings.has(id))
-
-  if filings.keys().find(id) is some(at) {
-    count_differs_at(
-      filings.keys(),
-      at,
-      filed => not after.has(filed),
-      filed => not before.has(filed),
-    )
-  } else {
-    count_same(filings.keys(), filed => not after.has(filed), filed => not before.has(filed))
-  }
 }
