@@ -60,7 +60,7 @@ pub type Bench {
     id <= @pieces.size and if withdrawal.replacement is some(later) { id < later <= @pieces.size }
   }
 
-  // Only such a piece is held, and a session holds at most one.
+  // Only a piece that's in the queue is held, and a session holds at most one.
   claim every id, _ in @holders { @is_to_be_logged(id) }
   claim every id, holder in @holders {
     every other_id, other in @holders { id == other_id or holder.session != other.session }

@@ -1,4 +1,8 @@
 // A queue of pieces, in which a piece can leave or be replaced without a search, wherever it is.
+
+// A panic in the middle of a change would end the whole server.
+must only panic explicitly
+
 import ./ledger { all_but, replacing }
 import ./piece { PieceId }
 
@@ -35,6 +39,10 @@ spec fn are_linked(links: [Link], ahead: Int, behind: Int) -> Bool {
 // The pieces, front first.
 pub spec fn Queue.items(self) -> List<PieceId> { @order }
 
+pub spec fn Queue.can_add(self, id: PieceId) -> Bool {
+  not @items().has(id) and id < Size.largest()
+}
+
 pub fn Queue.new() -> Queue {
   claim result.items().is_empty()
 
@@ -57,14 +65,14 @@ pub fn Queue.first_where(self, is_wanted: fn(PieceId) -> Bool) -> PieceId? {
 }
 
 pub fn Queue.push_back(edit self, id: PieceId) {
-  proved require not @items().has(id)
+  proved require @can_add(id)
   claim @items() == old @items() + [id]
 
   @insert(id, @links[ends].ahead, proof_only(@size))
 }
 
 pub fn Queue.push_front(edit self, id: PieceId) {
-  proved require not @items().has(id)
+  proved require @can_add(id)
   claim @items() == [id] + old @items()
 
   @insert(id, ends, proof_only(0))
@@ -72,6 +80,7 @@ pub fn Queue.push_front(edit self, id: PieceId) {
 
 pub fn Queue.remove(edit self, id: PieceId) {
   proved require @items().has(id)
+  claim never panics
   claim @items() == all_but(old @items(), id)
   claim @size == old @size - 1
 
@@ -82,7 +91,7 @@ pub fn Queue.remove(edit self, id: PieceId) {
 }
 
 pub fn Queue.replace(edit self, id: PieceId, replacement: PieceId) {
-  proved require @items().has(id) and not @items().has(replacement)
+  proved require @items().has(id) and @can_add(replacement)
   claim @items() == replacing(old @items(), id, replacement)
 
   Link { ahead, behind } = @links[id]
@@ -94,7 +103,7 @@ pub fn Queue.replace(edit self, id: PieceId, replacement: PieceId) {
 
 // Puts the piece just behind `ahead`, which makes its position `at`.
 fn Queue.insert(edit self, id: PieceId, ahead: Size, at: ProofOnly<Size>) {
-  proved require not @items().has(id) and at <= @size and ahead == slot(@order, at - 1)
+  proved require @can_add(id) and at <= @size and ahead == slot(@order, at - 1)
   claim @items() == (old @items())[..at] + [id] + (old @items())[at..]
 
   @links.grow_to(id + 1, Link {})
@@ -106,6 +115,8 @@ fn Queue.insert(edit self, id: PieceId, ahead: Size, at: ProofOnly<Size>) {
 }
 
 fn link(edit links: List<Link>, ahead: Size, behind: Size) {
+  proved require ahead < links.size and behind < links.size
+
   links[ahead].behind = behind
   links[behind].ahead = ahead
 }
