@@ -35,7 +35,7 @@ None.
   grows.
 - Any connection may withdraw or correct a piece that no other holds, under any name. A `CORRECT`
   that gives the piece's own values is a correction like any other.
-- The replacement of a queued or held piece has that piece's place in the queue, after a restart too.
+- The replacement of a queued or held piece has its place in the queue after a restart too.
 - Too few or too many arguments get `ERR syntax`. Otherwise the first bad one decides the refusal.
 - A piece that's held at a crash, or when a shutdown begins, goes back to the place that it was
   taken from. That's ahead of every piece that was never taken, but may be behind one that was
@@ -50,7 +50,7 @@ None.
   and the logger keeps its piece. Questions, taking and dropping still work, but a client that
   stalls in a line may get `BYE full`.
 - No room is kept for results, so registered pieces can fill the memory, and then none can be filed
-  until there's more. 100 MB holds about 450,000 pieces with 3 structures, or 37,000 with 100.
+  until there's more. 100 MB holds about 400,000 pieces with 3 structures, or 37,000 with 100.
 - There's room for four connections for each MB of the server's memory, which `STET_MEMORY` sets, or
   fewer if it runs short of file descriptors. A client that there's no room for gets `BYE full`.
 - A full server makes room for a newcomer by sending away a client that has sent no line, with
