@@ -15,10 +15,14 @@ None.
    logger, except that connection's own `ACK` that files it, `WITHDRAW` or `CORRECT`.
 8. A connection whose first line that isn't blank is no command changes nothing, whatever it sends
    next.
-9. A withdrawn piece is never given out, filed or listed, and its values and any results can still
-   be read, unchanged. A piece that has been replaced counts as withdrawn.
+9. For as long as a piece is withdrawn, it's never given out, filed or listed, and its values and
+   any results can still be read, unchanged. A piece that has been replaced is withdrawn for good.
 10. A correction is all or nothing, even through a crash. It never leaves both the old piece and its
     replacement registered, or neither.
+11. A reinstated piece has exactly the values and results that it had before, and one that had been
+    filed is never given out again.
+12. A reinstatement that was confirmed is still there after a crash, with the queue in the same
+    order.
 
 ## Other rules
 - A blank line is empty, or has only spaces, tabs and carriage returns. It gets no reply and changes
@@ -31,10 +35,12 @@ None.
 - A bench serves one borehole, so a second borehole needs a second bench.
 - The bench files any results that are in range, and doesn't compare them with the piece's angles.
 - One piece may start where another ends. Pieces may leave gaps, and be registered in any order.
-- A withdrawal can't be undone, and frees no room. Every piece stays in memory, and the log only
-  grows.
+- A withdrawal frees no room. Every piece stays in memory, and the log only grows.
 - Any connection may withdraw or correct a piece that no other holds, under any name. A `CORRECT`
   that gives the piece's own values is a correction like any other.
+- A withdrawn piece's depths aren't kept for it. While another piece has any of them, `REINSTATE`
+  gets `ERR overlap id`, since rule 4 still holds.
+- Nothing records who reinstated a piece, and no reply says who had withdrawn it.
 - The replacement of a queued or held piece has its place in the queue after a restart too.
 - Too few or too many arguments get `ERR syntax`. Otherwise the first bad one decides the refusal.
 - A piece that's held at a crash, or when a shutdown begins, goes back to the place that it was
@@ -46,9 +52,9 @@ None.
 - While the disk can't be synced, every command gets `BYE disk`, even `RESULTS` and `ORIENT`, and a
   logger that sends one loses its piece. That also happens after a crash, until the disk has room
   for a second copy of the log. Blank lines and `ERR unknown` don't depend on the disk.
-- When memory is nearly full, `REGISTER`, `ACK`, `WITHDRAW`, `CORRECT` and `RELOG` get `ERR full`,
-  and the logger keeps its piece. Questions, taking and dropping still work, but a client that
-  stalls in a line may get `BYE full`.
+- When memory is nearly full, `REGISTER`, `ACK`, `WITHDRAW`, `REINSTATE`, `CORRECT` and `RELOG` get
+  `ERR full`, and the logger keeps its piece. Questions, taking and dropping still work, but a
+  client that stalls in a line may get `BYE full`.
 - No room is kept for results, so registered pieces can fill the memory, and then none can be filed
   until there's more. 100 MB holds about 400,000 pieces with 3 structures, or 37,000 with 100.
 - There's room for four connections for each MB of the server's memory, which `STET_MEMORY` sets, or
