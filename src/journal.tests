@@ -51,14 +51,34 @@ const old_records: List<Text> = [
   "c10c8303",
 ]
 
-test "a log from before there were corrections opens as it was" {
-  write_log(old_records.map(hex => codec.from_hex(hex) else panic("that's hex")))
+fn open_old_log(records: [Text]) -> Bench {
+  write_log(records.map(hex => codec.from_hex(hex) else panic("that's hex")))
   var bench = Bench.new()
   expect exit_code_of_opening(edit bench) is none
+  bench
+}
+
+test "a log from before there were corrections opens as it was" {
+  var bench = open_old_log(old_records)
   expect protocol.format_counts(bench.counts()) == "STATUS queued 2 held 0 filed 1"
   expect protocol.format_progress(1, bench.progress(1)) == "FILED 1 ann 180.00/30.00"
   expect [1, 3].map(id => protocol.format_piece(id, bench.piece(id) else panic("it's missing")))
     == ["PIECE 1 1000 1450 90.00 60.00 90.00/0.00", "PIECE 3 20000 20400 359.99 -60.50"]
   expect [1, 2].map(session => bench.hand_out(Holder { session: SessionId(session), logger: "bo" }))
     == [3, 2]
+}
+
+// It wrote these before it could reinstate a piece. They withdraw the first of those pieces,
+// replace the second and withdraw the third.
+const old_corrections: List<Text> = [
+  "c2966101426379",
+  "c31da00242637984a54b088d409ae5a382241ff461196c0719aa0519701719282360",
+  "c2966103426469",
+]
+
+test "a log from before there were reinstatements opens as it was" {
+  bench = open_old_log(old_records + old_corrections)
+  expect [1, 2, 3, 4].map(id => protocol.format_progress(id, bench.progress(id)))
+    == ["WITHDRAWN 1 cy FILED ann 180.00/30.00", "REPLACED 2 cy 4", "WITHDRAWN 3 di", "QUEUED 4"]
+  expect protocol.format_counts(bench.counts()) == "STATUS queued 1 held 0 filed 0 withdrawn 3"
 }
