@@ -27,6 +27,7 @@ pub type Change =
   | put_back(PieceId)
   | withdrawn(PieceId, by: LoggerName)
   | replaced(PieceId, by: LoggerName, Piece)  // It's one record, so a crash can't split it.
+  | reinstated(PieceId)
 
 pub Change is Bytes
 
@@ -77,18 +78,27 @@ pub type Bench {
       and every id, filing in old @filings { @filings.get(id) == filing }
   }
 
-  // A withdrawal is for good, and the piece is never filed after it.
+  // A withdrawn piece isn't filed, and its record stays until it's reinstated. A replacement is for
+  // good.
   claim every pub method {
     every id, withdrawal in old @withdrawals {
-      @withdrawals.get(id) == withdrawal and @filings.get(id) == (old @filings).get(id)
+      @filings.get(id) == (old @filings).get(id)
+        and (@withdrawals.get(id) == withdrawal
+          or (withdrawal.replacement is none and not @withdrawals.has(id)))
     }
   }
 
   // Results are filed only by acknowledging them, or by replaying that.
   claim every pub method except [acknowledge, replay] { @filings == old @filings }
 
-  // Nor is a piece withdrawn unless that's asked for.
-  claim every pub method except [withdraw, correct, replay] { @withdrawals == old @withdrawals }
+  // Nor is a piece withdrawn or reinstated unless that's asked for.
+  claim every pub method except [withdraw, reinstate, correct, replay] {
+    @withdrawals == old @withdrawals
+  }
+
+  claim every pub method except [reinstate, replay] {
+    every id, _ in old @withdrawals { @withdrawals.has(id) }
+  }
 
 pub spec fn Bench.ledger(self) -> Ledger {
   Ledger {
@@ -373,6 +383,27 @@ pub fn Bench.withdraw(
   @retire(id, by)
 }
 
+// Takes back a withdrawal. The piece is filed again if it was, or else joins the back of the queue.
+pub fn Bench.reinstate(edit self, id: PieceId, save: fn(Change) fails Unsaved) {
+  // It's refused unless the piece was withdrawn with no replacement, and its depths are still free.
+  claim (fails Refusal) == not (old self).ledger().allows(:reinstated(id))
+
+  claim if succeeds { @ledger() == (old self).ledger().after(:reinstated(id)) }
+  claim identical(@holders, old @holders)
+  claim if fails { identical(self, old self) }
+
+  if id > @pieces.size { fail Refusal.missing }
+  withdrawal = @withdrawals.get(id) else fail Refusal.not_withdrawn
+  if withdrawal.replacement is some(replacement) { fail Refusal.replaced(replacement) }
+  interval = @pieces[id - 1].interval
+  @check_no_overlap(interval, ignored: none)
+  save(:reinstated(id))
+
+  @depths.add(Span { interval, piece: id })
+  @withdrawals.swap_remove(id)
+  if not @filings.has(id) { @queue.push_back(id) }
+}
+
 // Withdraws a piece and registers its replacement, and returns the replacement's number.
 pub fn Bench.correct(
   edit self,
@@ -448,6 +479,7 @@ pub fn Bench.replay(edit self, change: Change) {
       @check_no_overlap(piece.interval, ignored: id)
       _ = @replace(id, by, piece)
     }
+    :reinstated(id) => @reinstate(id, _ => {})
   }
 }
 

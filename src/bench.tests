@@ -58,6 +58,16 @@ test "a saved change to a withdrawn piece isn't replayed" {
   expect bench.replay(:withdrawn(2, "cy")) fails :missing
 }
 
+test "a saved reinstatement that couldn't have been made isn't replayed" {
+  var bench = bench_with(3)
+  bench.replay(:withdrawn(1, "cy"))
+  bench.replay(:replaced(2, "cy", piece_at(0, 2)))
+  expect bench.replay(:reinstated(1)) fails :overlap(4)
+  expect bench.replay(:reinstated(2)) fails :replaced(4)
+  expect bench.replay(:reinstated(3)) fails :not_withdrawn
+  expect bench.replay(:reinstated(5)) fails :missing
+}
+
 test "a replacement may overlap the piece that it replaces, and no other" {
   var bench = bench_with(3)
   expect bench.replay(:replaced(2, "cy", piece_at(0, 3))) fails :overlap(1)

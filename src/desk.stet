@@ -27,6 +27,7 @@ pub shared port Desk = SharedBench {
   answer_waiter,
   acknowledge,
   withdraw,
+  reinstate,
   correct,
   relog,
   look_up,
@@ -188,6 +189,20 @@ pub fn SharedBench.withdraw(edit self, session: SessionId, id: PieceId, by: Logg
   proof ledger.removing_a_piece(@logged_queue, @unsaved_moves, id)
   @unsaved_moves.retain(moved => moved != id)
   @logged_queue = proof_only(all_but(@logged_queue, id))
+}
+
+pub fn SharedBench.reinstate(edit self, id: PieceId) fails Refusal | Unsaved {
+  claim succeeds == any journal.save(change) returned _ { change == :reinstated(id) }
+  claim (fails Unsaved) == (journal.save failed _)
+
+  // It's refused unless the piece was withdrawn with no replacement, and its depths are still free.
+  claim (fails Refusal) == not (old @bench).ledger().allows(:reinstated(id))
+
+  @bench.reinstate(id, journal.save)
+  @logged_queue =
+    proof_only(if @bench.ledger().filings.has(id) { @logged_queue } else { @logged_queue + [id] })
+
+  @wake_next_logger()
 }
 
 pub fn SharedBench.correct(

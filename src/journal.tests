@@ -76,9 +76,18 @@ const old_corrections: List<Text> = [
   "c2966103426469",
 ]
 
-test "a log from before there were reinstatements opens as it was" {
-  bench = open_old_log(old_records + old_corrections)
+test "a log from before there were reinstatements opens as it was, and its pieces can come back" {
+  var bench = open_old_log(old_records + old_corrections)
   expect [1, 2, 3, 4].map(id => protocol.format_progress(id, bench.progress(id)))
     == ["WITHDRAWN 1 cy FILED ann 180.00/30.00", "REPLACED 2 cy 4", "WITHDRAWN 3 di", "QUEUED 4"]
   expect protocol.format_counts(bench.counts()) == "STATUS queued 1 held 0 filed 0 withdrawn 3"
+
+  for id in [1, 3] {
+    bench.reinstate(id, _ => {})
+  }
+
+  expect bench.reinstate(2, _ => {}) fails :replaced(4)
+  expect protocol.format_progress(1, bench.progress(1)) == "FILED 1 ann 180.00/30.00"
+  expect [1, 2].map(session => bench.hand_out(Holder { session: SessionId(session), logger: "bo" }))
+    == [4, 3]
 }

@@ -20,6 +20,8 @@ pub spec fn Ledger.allows(self, change: Change) -> Bool {
     :withdrawn(id, _) => @is_registered(id)
     :replaced(id, _, piece) => @is_registered(id)
       and every other: PieceId { other == id or not @occupies(other, piece.interval) }
+    :reinstated(id) => @is_withdrawn_unreplaced(id)
+      and every other: PieceId { not @occupies(other, @pieces[id - 1].interval) }
   }
 }
 
@@ -50,6 +52,10 @@ pub spec fn Ledger.after(self, change: Change) -> Ledger {
         replacing(@queue, id, replacement)
       }
     }
+    :reinstated(id) => {
+      next.withdrawals = @withdrawals.without(id)
+      if not @filings.has(id) { next.queue = @queue + [id] }
+    }
   }
 
   next
@@ -61,6 +67,10 @@ pub spec fn Ledger.is_registered(self, id: PieceId) -> Bool {
 
 spec fn Ledger.is_to_be_logged(self, id: PieceId) -> Bool {
   @is_registered(id) and not @filings.has(id)
+}
+
+spec fn Ledger.is_withdrawn_unreplaced(self, id: PieceId) -> Bool {
+  id <= @pieces.size and @withdrawals.get(id) is some(withdrawal) and withdrawal.replacement is none
 }
 
 // The piece is registered, and has some of these depths.

@@ -19,6 +19,7 @@ claim never uses journal.save except [
   SharedBench.register,
   SharedBench.acknowledge,
   SharedBench.withdraw,
+  SharedBench.reinstate,
   SharedBench.correct,
   SharedBench.save_move,
 ]

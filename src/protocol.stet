@@ -11,6 +11,7 @@ pub type Request =
   | orient(Trend, Plunge, List<Structure>)
   | acknowledge(PieceId, List<Orientation>)
   | withdraw(PieceId, by: LoggerName)
+  | reinstate(PieceId)
   | correct(PieceId, by: LoggerName, Piece)
   | relog(PieceId, by: LoggerName)
   | show(PieceId)
@@ -53,6 +54,7 @@ pub fn parse(line: [u8]) -> Request {
       [id, name] => :withdraw(parse_id(id), parse_name(name))
       else => fail Refusal.syntax
     }
+    "REINSTATE" => :reinstate(parse_lone_id(arguments))
     "CORRECT" => match arguments {
       [id, name, _, _, _, _, ..] =>
         :correct(parse_id(id), parse_name(name), parse_piece(arguments[2..]))
@@ -202,5 +204,7 @@ pub fn format_refusal(refusal: Refusal) -> Text {
     :withdrawn => "ERR withdrawn"
     :not_filed => "ERR not_filed"
     :held(logger) => "ERR held {logger}"
+    :not_withdrawn => "ERR not_withdrawn"
+    :replaced(replacement) => "ERR replaced {replacement}"
   }
 }

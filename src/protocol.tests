@@ -43,7 +43,7 @@ test "a strike is brought into range, and a dip has to be in range already" {
 }
 
 test "a piece is named by a number from 1" {
-  command = each("ACK", "SHOW", "RESULTS")
+  command = each("ACK", "SHOW", "RESULTS", "REINSTATE")
   expect parse("{command} 0") fails :range
   expect parse("{command} {each("", "one", "1 2")}") fails :syntax
 }

@@ -133,6 +133,10 @@ fn respond(edit connection: listener.Connection, session: Session, request: Requ
       Desk.withdraw(session.id, id, by)
       "OK {id}"
     }
+    :reinstate(id) => {
+      Desk.reinstate(id)
+      "OK {id}"
+    }
     :correct(id, by, piece) => "OK {Desk.correct(session.id, id, by, piece)}"
     :relog(id, by) => "OK {Desk.relog(session.id, id, by)}"
     :show(id) => {
