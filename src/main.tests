@@ -569,6 +569,7 @@ fn play(step: Step) -> Text {
       send(logger.name, "ACK {id}{angles.join("")}")
     }
     :withdraw(logger, id) => send(logger.name, "WITHDRAW {id} for-{logger.name}")
+    :reinstate(logger, id) => send(logger.name, "REINSTATE {id}")
     :correct(logger, id, start, end, structures) =>
       send(logger.name, "CORRECT {id} for-{logger.name} {values(start, end, structures)}")
     :relog(logger, id) => send(logger.name, "RELOG {id} for-{logger.name}")
@@ -627,6 +628,7 @@ fn compare(edit model: Model, step: Step) {
       | :wait_in_line(logger)
       | :acknowledge(logger, _, _)
       | :withdraw(logger, _)
+      | :reinstate(logger, _)
       | :correct(logger, _, _, _, _)
       | :relog(logger, _) {
     if model.line.has(logger.name) { return }
@@ -664,6 +666,7 @@ type Attempt =
   | wait_in_line(Logger)
   | acknowledge(Logger, piece: Small, Results)
   | withdraw(Logger, piece: Small)
+  | reinstate(Logger, piece: Small)
   | correct(Logger, piece: Small, start: Small, end: Small, Structures)
   | relog(Logger, piece: Small)
   | disconnect(Logger)
@@ -683,6 +686,7 @@ fn step_of(attempt: Attempt) -> Step {
     :wait_in_line(logger) => :wait_in_line(logger)
     :acknowledge(logger, id, results) => :acknowledge(logger, id, results)
     :withdraw(logger, id) => :withdraw(logger, id)
+    :reinstate(logger, id) => :reinstate(logger, id)
     :correct(logger, id, start, end, structures) => :correct(logger, id, start, end, structures)
     :relog(logger, id) => :relog(logger, id)
     :disconnect(logger) => :disconnect(logger)
@@ -719,6 +723,7 @@ type Event =
   | leave(Logger)
   | fumble(Logger)
   | amend(Logger, Amendment, pick: Small)
+  | think_again(Logger, pick: Small)
   | fill_disk
   | free_disk
   | restart(Stop)
@@ -757,6 +762,10 @@ fn steps_of(event: Event, model: Model) -> List<Step> {
     } else {
       []
     }
+    :think_again(logger, pick) => {
+      ids = model.withdrawn.keys()
+      if ids.is_empty() { [] } else { [:reinstate(logger, ids[pick % ids.size])] }
+    }
     :fill_disk => [:fill_disk]
     :free_disk => [:free_disk]
     :restart(stop) => [Step.restart(stop)] + Logger.all.map(logger => Step.wait_in_line(logger))
@@ -792,6 +801,23 @@ test "a full disk delays the saving of dropped pieces' places, and loses none of
     head_start = List.filled(5, Event.drill([])) + Logger.all.map(logger => Event.ask(logger))
     outage = [Event.fill_disk] + leavers.map(logger => Event.leave(logger)) + [:free_disk]
     play_shift(edit model, head_start + outage + later)
+    compare_what_lasts(edit model, stop)
+  })
+}
+
+test "pieces that were filed, dropped, held or queued come back as the model says" (
+  between: List<Event>,
+  order: List<Small>,
+  stop: Stop,
+) {
+  with_server(() => {
+    var model = Model {}
+    play_shift(edit model, List.filled(6, Event.drill([(45, 120)])))
+    play_shift(edit model, [:ask(:ann), :ask(:bo), :ask(:cy), :finish(:ann, 10), :leave(:cy)])
+    compare(edit model, :disconnect(:bo))
+    for id in [1, 2, 4, 5] { compare(edit model, :withdraw(:ann, id)) }
+
+    play_shift(edit model, between + order.map(pick => Event.think_again(:di, pick)))
     compare_what_lasts(edit model, stop)
   })
 }
@@ -838,6 +864,21 @@ test "corrections that race with loggers and each other act as if they had taken
   ]
 
   expect_turns([:register(0, 1, []), :register(4, 5, [])], scripts)
+}
+
+test "reinstatements that race for a piece and its depths act as if they had taken turns" {
+  scripts: List<List<Step>> = [
+    [:reinstate(:ann, 1), :take_next(:ann), :withdraw(:ann, 1), :reinstate(:ann, 2)],
+    [:reinstate(:bo, 1), :take_next(:bo), :acknowledge(:bo, 1, []), :take_next(:bo)],
+    [:reinstate(:cy, 2), :withdraw(:cy, 2), :correct(:cy, 1, 0, 1, [])],
+    [:register(0, 1, []), :list(0, 9), :results(1), :status],
+  ]
+
+  // Pieces 1 and 2 overlap, so at most one of them can come back.
+  expect_turns(
+    [:register(0, 2, []), :withdraw(:di, 1), :register(1, 3, []), :withdraw(:di, 2)],
+    scripts,
+  )
 }
 
 // ## Restarts and a bad disk

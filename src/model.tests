@@ -18,6 +18,7 @@ pub type Step =
   | wait_in_line(Logger)
   | acknowledge(Logger, piece: Size, Results)
   | withdraw(Logger, piece: Size)
+  | reinstate(Logger, piece: Size)
   | correct(Logger, piece: Size, start: Size, end: Size, Structures)
   | relog(Logger, piece: Size)
   | disconnect(Logger)
@@ -43,6 +44,7 @@ pub data Model {
   held: Map<Text, Int> = Map(),
   filed: Map<Int, Text> = Map(),
   withdrawn: Map<Int, Text> = Map(),  // How RESULTS begins for each.
+  replacements: Map<Int, Int> = Map(),
   line: List<Text> = [],
   established: List<Text> = [],
   unread_slips: List<Text> = [],  // A waiting logger is here once for each line that it mistyped.
@@ -56,6 +58,7 @@ pub fn Model.reply_to(edit self, step: Step) -> Text {
     :wait_in_line(logger) => @wait_in_line(logger.name)
     :acknowledge(logger, id, results) => @tell(logger.name, @acknowledge(logger.name, id, results))
     :withdraw(logger, id) => @tell(logger.name, @withdraw(logger.name, id))
+    :reinstate(logger, id) => @tell(logger.name, @reinstate(id))
     :correct(logger, id, start, end, structures) =>
       @tell(logger.name, @correct(logger.name, id, Core { start, end, structures }))
     :relog(logger, id) => @tell(logger.name, @relog(logger.name, id))
@@ -165,6 +168,26 @@ fn Model.withdraw(edit self, logger: Str, id: Int) -> Text {
   "OK {id}"
 }
 
+fn Model.reinstate(edit self, id: Int) -> Text {
+  if id == 0 { return "ERR range" }
+  core = @cores.get(id - 1) else return "ERR missing"
+  if not @withdrawn.has(id) { return "ERR not_withdrawn" }
+  if @replacements.get(id) is some(replacement) { return "ERR replaced {replacement}" }
+  if @pieces_between(core.start, core.end).first() is some(other) { return "ERR overlap {other}" }
+  if @is_disk_full { return "ERR disk" }
+
+  @withdrawn.swap_remove(id)
+  if not @filed.has(id) {
+    // It arrives afresh, wherever it was before.
+    @dropped.retain(dropped => dropped != id)
+    @arrivals.retain(arrived => arrived != id)
+    @arrivals.push(id)
+    @queue.push(id)
+  }
+
+  "OK {id}"
+}
+
 fn Model.correct(edit self, logger: Str, id: Int, core: Core) -> Text {
   if id != 0 and core.end <= core.start { return "ERR interval" }
   if @objection(logger, id) is some(refusal) { return refusal }
@@ -177,6 +200,7 @@ fn Model.correct(edit self, logger: Str, id: Int, core: Core) -> Text {
   @cores.push(core)
   replacement = @cores.size
   @withdrawn[id] = "REPLACED {id} for-{logger} {replacement}"
+  @replacements[id] = replacement
   if @filed.has(id) {
     @queue.push(replacement)
     @arrivals.push(replacement)
