@@ -1047,6 +1047,41 @@ test "a piece that's withdrawn or corrected before its move is saved leaves the 
   })
 }
 
+test "on a full disk, a reinstatement is refused last of all, and changes nothing" {
+  with_server(() => {
+    register_pieces(3)
+    expect send("rig", "WITHDRAW 1 cy\nWITHDRAW 2 cy\nCORRECT 3 cy 1500 3000 90 60")
+      == "OK 1\nOK 2\nOK 4"
+    set_disk_fault(:full)
+    expect [1, 2, 3, 4, 5].map(id => send("rig", "REINSTATE {id}"))
+      == ["ERR disk", "ERR overlap 4", "ERR replaced 4", "ERR not_withdrawn", "ERR missing"]
+    expect send("rig", "RESULTS 1") == "WITHDRAWN 1 cy"
+    expect send("rig", "LIST 0 9000") == "LISTED 4:1500-3000"
+
+    set_disk_fault(:ok)
+    wait(5s)
+    expect send("rig", "REINSTATE 1") == "OK 1"
+  })
+}
+
+test "a reinstated piece is at the back, even if its move to the front had yet to be saved" {
+  with_server(() => {
+    register_pieces(3)
+    for i, name in ["ann", "bo", "cy"] { expect send(name, "TAKE {name}") == piece_line(i + 1) }
+    set_disk_fault(:full)
+    for name in ["cy", "bo"] {
+      close(name)
+      wait(10ms)
+    }
+
+    set_disk_fault(:ok)
+    wait(200ms)
+    expect send("rig", "WITHDRAW 2 di\nREINSTATE 2") == "OK 2\nOK 2"
+    restart(each(Stop.all))
+    expect_given_out([3, 1, 2])
+  })
+}
+
 test "nobody hears of a piece before it's on the disk" {
   with_server(() => {
     expect send("ann", "TAKE ann") == ""
@@ -1139,6 +1174,39 @@ test "whatever fails, a confirmed withdrawal is kept" {
     retry = send("new rig", "WITHDRAW 1 cy")
     expect retry == "ERR withdrawn" or (retry == "OK 1" and reply != "OK 1")
     restart(:power_loss)
+    expect send("bo", "TAKE bo 0") == "NONE"
+  })
+}
+
+test "whatever fails, a confirmed reinstatement is kept, and a retry doesn't move the piece" {
+  with_server(() => {
+    register_pieces(2)
+    expect send("rig", "WITHDRAW 1 cy") == "OK 1"
+    reply = simulate(() => send("rig", "REINSTATE 1"))
+
+    wait(5s)
+    expect send("new rig", registration(3)) == "OK 3"
+    retry = send("new rig", "REINSTATE 1")
+    was_made = retry == "ERR not_withdrawn"
+    expect was_made or (retry == "OK 1" and reply != "OK 1")
+
+    restart(:power_loss)
+    expect send("office", "STATUS") == "STATUS queued 3 held 0 filed 0"
+    expect_given_out(if was_made { [2, 1, 3] } else { [2, 3, 1] })
+  })
+}
+
+test "whatever fails as a filed piece is reinstated, it keeps its results and isn't given out" {
+  with_server(() => {
+    register_pieces(1)
+    expect send("ann", "TAKE ann\nACK 1 10/20\nWITHDRAW 1 cy").ends_with("OK 1\nOK 1")
+    reply = simulate(() => send("rig", "REINSTATE 1"))
+
+    wait(5s)
+    restart(:power_loss)
+    results = send("office", "RESULTS 1")
+    expect results == "FILED 1 ann 10.00/20.00"
+      or (results == "WITHDRAWN 1 cy FILED ann 10.00/20.00" and reply != "OK 1")
     expect send("bo", "TAKE bo 0") == "NONE"
   })
 }
