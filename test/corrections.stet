@@ -1,5 +1,5 @@
-// Runs the built server with 50,000 pieces, and corrects, lists and withdraws them all over the
-// queue. The test runner sets PROGRAM and PORT.
+// Runs the built server with 50,000 pieces, and corrects, lists, withdraws and reinstates them all
+// over the queue. The test runner sets PROGRAM and PORT.
 import exec
 import net
 import settings
@@ -41,6 +41,10 @@ fn try_the_largest(socket: net.Conn) {
 
   values = "{deepest - 1} {deepest} 359.99 -89.99{" 89.99/359.99".repeat(100)}"
   replacement = ask(socket, "CORRECT {id} {"n".repeat(64)} {values}", "OK ")
+  for request in ["WITHDRAW {replacement} cy", "REINSTATE {replacement}"] {
+    expect_reply(socket, request, "OK {replacement}")
+  }
+
   expect_reply(socket, "SHOW {replacement}", "PIECE {replacement} {values}")
   expect_reply(socket, "LIST {deepest - 101} {deepest}", "{listing} MORE")
 }
@@ -74,6 +78,20 @@ fn main() {
     expect_reply(ann, "ACK {id}", "OK {id}")
   }
 
-  try_the_largest(ann)
-  stop_server(second_server)
+  _ = for_each_metre(port, (socket, metre) => {
+    id = replacements[metre]
+    reply = if kept.has(metre) { "ERR not_withdrawn" } else { "OK {id}" }
+    expect_reply(socket, "REINSTATE {id}", reply)
+    expect_reply(socket, "REINSTATE {ids[metre]}", "ERR replaced {id}")
+    reply
+  })
+
+  _ = exec.stop(second_server, :kill, 10s)
+  third_server = start_server(port)
+  bo = net.connect("127.0.0.1", port)
+  counts = "queued {piece_count - 10} held 0 filed 10 withdrawn {piece_count}"
+  expect_reply(bo, "STATUS", "STATUS {counts}")
+
+  try_the_largest(bo)
+  stop_server(third_server)
 }

@@ -96,13 +96,15 @@ fn register_until_full(rig: net.Conn, first: Int) -> Int {
   panic("no piece was refused")
 }
 
-// Returns the piece whose results were refused, which the logger still has.
+// Returns the piece whose results were refused, which the logger still has. This starts with
+// piece 1 filed and piece 3 withdrawn.
 fn log_until_full(bo: net.Conn, first: Int) -> Int {
   for id in first..too_many_pieces {
     _ = ask(bo, "TAKE bo 0", "PIECE {id} ")
     reply = reply_to(bo, "ACK {id}{angles()}")
     if reply == "ERR full" {
-      for request in ["WITHDRAW {id} bo", "CORRECT {id} bo {id} {id + 1} 0 0", "RELOG 1 bo"] {
+      correction = "CORRECT {id} bo {id} {id + 1} 0 0"
+      for request in ["WITHDRAW {id} bo", correction, "RELOG 1 bo", "REINSTATE 3"] {
         expect_reply(bo, request, "ERR full")
       }
 
@@ -122,20 +124,22 @@ fn fill_with_data(port: net.Port) {
   server = start_server(port, small_memory())
   (ann, rig) = (connect(port), connect(port))
   _ = ask(ann, "TAKE ann", "PIECE 2 ")
+  for request in [registration(3), "WITHDRAW 3 cy"] { expect_reply(rig, request, "OK 3") }
 
-  refused = register_until_full(rig, 3)
-  dropped = log_until_full(connect(port), 3)
+  refused = register_until_full(rig, 4)
+  dropped = log_until_full(connect(port), 4)
   wait_until(() => reply_to(rig, "RESULTS {dropped}") == "QUEUED {dropped}", "bo's piece went back")
-  (free, filed) = (refused - dropped, dropped - 2)
-  expect_reply(rig, "STATUS", "STATUS queued {free} held 1 filed {filed}")
+  (free, filed) = (refused - dropped, dropped - 3)
+  expect_reply(rig, "STATUS", "STATUS queued {free} held 1 filed {filed} withdrawn 1")
   _ = exec.stop(server, :kill, 10s)
 
   larger_server = start_server(port)
   cy = connect(port)
-  expect_reply(cy, "STATUS", "STATUS queued {free + 1} held 0 filed {filed}")
+  expect_reply(cy, "STATUS", "STATUS queued {free + 1} held 0 filed {filed} withdrawn 1")
   _ = ask(cy, "TAKE cy", "PIECE {dropped} ")
   expect_reply(cy, "ACK {dropped}{angles()}", "OK {dropped}")
   expect_reply(cy, registration(refused), "OK {refused}")
+  expect_reply(cy, "REINSTATE 3", "OK 3")
   stop_server(larger_server)
 }
 
