@@ -388,9 +388,26 @@ pub fn Bench.reinstate(edit self, id: PieceId, save: fn(Change) fails Unsaved) {
   // It's refused unless the piece was withdrawn with no replacement, and its depths are still free.
   claim (fails Refusal) == not (old self).ledger().allows(:reinstated(id))
 
+  claim every named: PieceId {
+    if fails Refusal.overlap(named) {
+      @is_shallowest_overlap(named, @pieces[id - 1].interval, ignored: none)
+    }
+  }
+
+  claim every named: PieceId {
+    if fails Refusal.replaced(named) { @withdrawals[id].replacement == named }
+  }
+
   claim if succeeds { @ledger() == (old self).ledger().after(:reinstated(id)) }
-  claim identical(@holders, old @holders)
   claim if fails { identical(self, old self) }
+
+  // No values, results or holders change, so nobody's work is lost.
+  claim @pieces == old @pieces and @filings == old @filings and @holders == old @holders
+
+  // Nor is any work done twice or left undone: a logger can have it just if it had no results.
+  claim if succeeds {
+    @is_registered(id) and @is_free(id) == not (old @filings).has(id)
+  }
 
   if id > @pieces.size { fail Refusal.missing }
   withdrawal = @withdrawals.get(id) else fail Refusal.not_withdrawn

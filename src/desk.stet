@@ -199,6 +199,7 @@ pub fn SharedBench.reinstate(edit self, id: PieceId) fails Refusal | Unsaved {
   claim (fails Refusal) == not (old @bench).ledger().allows(:reinstated(id))
 
   @bench.reinstate(id, journal.save)
+  proof ledger.adding_a_piece(@logged_queue, @unsaved_moves, id)
   @logged_queue =
     proof_only(if @bench.ledger().filings.has(id) { @logged_queue } else { @logged_queue + [id] })
 
