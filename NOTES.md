@@ -38,8 +38,6 @@ None.
 - A withdrawal frees no room. Every piece stays in memory, and the log only grows.
 - Any connection may withdraw or correct a piece that no other holds, under any name. A `CORRECT`
   that gives the piece's own values is a correction like any other.
-- A withdrawn piece's depths aren't kept for it. While another piece has any of them, `REINSTATE`
-  gets `ERR overlap id`, since rule 4 still holds.
 - Nothing records who reinstated a piece, and no reply says who had withdrawn it.
 - The replacement of a queued or held piece has its place in the queue after a restart too.
 - Too few or too many arguments get `ERR syntax`. Otherwise the first bad one decides the refusal.
