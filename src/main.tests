@@ -2,8 +2,8 @@
 import concurrency_check { Timing }
 import tasks
 import server/scenarios {
-  checkpoint, close, kill, power_loss, send_sigterm, set_disk_fault, start, wait, write_bytes,
-  write_bytes_until,
+  checkpoint, close, kill, power_loss, read_file_bytes, send_sigterm, set_disk_fault, start, wait,
+  write_bytes, write_bytes_until, write_file,
 }
 import ./angles { Degrees }
 import ./model { Bearing, Logger, Model, Results, Step, Stop, Structures, Tilt }
@@ -1208,6 +1208,63 @@ test "whatever fails as a filed piece is reinstated, it keeps its results and is
     expect results == "FILED 1 ann 10.00/20.00"
       or (results == "WITHDRAWN 1 cy FILED ann 10.00/20.00" and reply != "OK 1")
     expect send("bo", "TAKE bo 0") == "NONE"
+  })
+}
+
+// ## A log that has lost its end
+
+fn contents(path: Str) -> List<u8> { read_file_bytes(path) else panic("{path} is missing") }
+
+// Zeros follow the last record, as room for the next.
+fn end_of_records(path: Str) -> Int {
+  (contents(path).find_last_where(byte => byte != 0) else -1) + 1
+}
+
+// Starts the server, and returns false if it refuses its data.
+fn try_to_start() -> Bool {
+  since = checkpoint()
+  start([])
+  if since.output().contains("listening on") { return true }
+  expect since.exit_codes() == [4] and not since.log_lines().is_empty()
+  false
+}
+
+// Returns where the log ended before the acknowledgement, and before the last registration.
+fn file_one_piece_of_three() -> (Int, Int) {
+  expect send("rig", "REGISTER 0 100 90 60 90/0") == "OK 1"
+  expect send("rig", "REGISTER 100 200 90 60 90/0") == "OK 2"
+  expect send("ann", "TAKE ann").starts_with("PIECE 1 ")
+  before_filing = end_of_records("data/bench.0")
+  expect send("ann", "ACK 1 180/30") == "OK 1"
+  before_third = end_of_records("data/bench.0")
+  expect send("rig", "REGISTER 200 300 90 60") == "OK 3"
+  (before_filing, before_third)
+}
+
+test "a log that has lost confirmed changes is refused until it's put back" {
+  with_server(() => {
+    (before_filing, before_third) = file_one_piece_of_three()
+    if each(false, true) {
+      kill()
+    } else {
+      set_disk_fault(:full)
+      send_sigterm()
+      set_disk_fault(:ok)
+    }
+
+    whole = contents("data/bench.0")
+    var flipped = copy whole
+    flipped[before_third + 20] ^= 1
+    write_file(
+      "data/bench.0",
+      each(whole[..before_filing], whole[..before_third + 20], flipped[..]),
+    )
+    for _ in 0..2 { expect not try_to_start() }
+
+    write_file("data/bench.0", whole)
+    expect try_to_start()
+    expect send("office", "RESULTS 1") == "FILED 1 ann 180.00/30.00"
+    expect send("office", "REGISTER 900 1000 90 60") == "OK 4"
   })
 }
 
