@@ -1268,6 +1268,86 @@ test "a log that has lost confirmed changes is refused until it's put back" {
   })
 }
 
+// The log moves to the other file after each crash.
+fn log_in_use() -> Text {
+  if end_of_records("data/bench.0") > end_of_records("data/bench.1") {
+    "data/bench.0"
+  } else {
+    "data/bench.1"
+  }
+}
+
+type Damage = cut | zeroed | flipped(bit: Small) | emptied_with_the_other
+
+fn damage_log(damage: Damage, from_end: u8) {
+  path = log_in_use()
+  var log = contents(path)
+  at = max(end_of_records(path) - 1 - from_end, 0)
+  match damage {
+    :cut => log.truncate(at)
+    :zeroed => for edit byte in log[at..] { byte = 0 }
+    :flipped(bit) => log[at] ^= 1 << bit
+    :emptied_with_the_other => {
+      for name in ["data/bench.0", "data/bench.1"] { write_file(name, "") }
+      return
+    }
+  }
+
+  write_file(path, log)
+}
+
+test "however a shift ends and its log is damaged, the bench has all that it confirmed or refuses" (
+  events: List<Event>,
+  stop: Stop,
+  damage: Damage,
+  from_end: u8,
+) {
+  with_server(() => {
+    var model = Model {}
+    play_shift(edit model, List.filled(3, Event.drill([(45, 120)])) + events)
+    if stop is :power_loss { wait(2s) }  // The last moments before one aren't covered.
+    shut_down(stop)
+    set_disk_fault(:ok)
+    _ = model.reply_to(:restart(stop))
+
+    whole = ["data/bench.0", "data/bench.1"].map(path => (copy path, contents(path)))
+    damage_log(damage, from_end)
+    if not try_to_start() {
+      expect not try_to_start()
+      for (path, log) in whole { write_file(path, log) }
+      expect try_to_start()
+    }
+
+    hang_up("office")
+    for id in 1..=model.cores.size {
+      for step in [Step.show(id), :results(id)] { expect play(step) == model.reply_to(step) }
+    }
+  })
+}
+
+test "a log that has lost only what was never confirmed opens" {
+  with_server(() => {
+    register_pieces(1)
+    expect send("ann", "TAKE ann") == piece_line(1)
+    confirmed = end_of_records("data/bench.0")
+    if each(false, true) {
+      close("ann")
+      wait(5s)
+      expect send("rig", "RESULTS 1") == "QUEUED 1"
+    } else {
+      set_disk_fault(:slow(10s))
+      expect exchange("ann", "ACK 1 10/20\n", 5s) == ""
+    }
+
+    kill()
+    set_disk_fault(:ok)
+    expect end_of_records("data/bench.0") > confirmed + 5
+    write_file("data/bench.0", contents("data/bench.0")[..confirmed + each(0, 5)])
+    expect try_to_start()
+    expect send("office", "RESULTS 1") == "QUEUED 1"
+  })
+}
+
 // ## Blank lines
 
 test "a blank line gets no reply, even on a new connection" {
