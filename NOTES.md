@@ -23,6 +23,8 @@ None.
     filed is never given out again.
 12. A reinstatement that was confirmed is still there after a crash, with the queue in the same
     order.
+13. After a kill or a shutdown, a log that has lost a confirmed change never opens unless someone
+    chooses that. README.md gives the losses that can't be told.
 
 ## Other rules
 - A blank line is empty, or has only spaces, tabs and carriage returns. It gets no reply and changes
@@ -50,6 +52,8 @@ None.
 - While the disk can't be synced, every command gets `BYE disk`, even `RESULTS` and `ORIENT`, and a
   logger that sends one loses its piece. That also happens after a crash, until the disk has room
   for a second copy of the log. Blank lines and `ERR unknown` don't depend on the disk.
+- If a change is in the log but the disk refuses to note that in `answered`, every command gets
+  `BYE disk` until it can.
 - When memory is nearly full, `REGISTER`, `ACK`, `WITHDRAW`, `REINSTATE`, `CORRECT` and `RELOG` get
   `ERR full`, and the logger keeps its piece. Questions, taking and dropping still work, but a
   client that stalls in a line may get `BYE full`.

@@ -1,16 +1,55 @@
 // Keeps the bench's changes in a write-ahead log. The log is never compacted, since nearly all of
 // it is pieces and results, which are kept for good.
 import bytes
+import error
 import server/config
 import server/wal
 import ./bench { Bench, Change }
 import ./refusal { Unsaved }
+import ./tally { Tally, TallyFile }
+
+const log_name = "bench"
 
 // Opens the log in `folder`, and replays it onto `bench`.
-pub fn open(folder: Path, edit bench: Bench) -> wal.Writer {
-  var log = wal.open(folder, "bench", record => replay(record, edit bench))
+pub fn open(folder: Path, edit bench: Bench) -> (wal.Writer, TallyFile) {
+  confirmed = tally.read(folder)
+  if confirmed is some(count) { check_log_has(folder, count) }
+
+  var records = 0
+  var log = wal.open(folder, log_name, record => {
+    records += 1
+    replay(record, edit bench)
+  })
+
   log.disable_checkpoints()
-  log
+  if confirmed is none and records > 0 {
+    Log.line("{folder} has no note of what was confirmed, so its log is taken to be whole")
+  }
+
+  (log, TallyFile.new(folder, records))
+}
+
+// This only reads. Opening a damaged log would trim it and move it to the other file, and then
+// putting the whole one back might not work.
+fn check_log_has(folder: Path, confirmed: Int) {
+  var records = 0
+  wal.read(folder, log_name, _ => {
+    records += 1
+    true
+  }) catch error.Error { cause: :missing, .. } {}
+
+  if records < confirmed {
+    fail config.exit_error(
+      4,
+      "the log in {folder} has lost changes that were confirmed: it has {records} of {confirmed} records. {tally.advice()}",
+    )
+  }
+}
+
+// Brings the tally up to date with the log that was opened. The bench can answer questions even if
+// the disk refuses this.
+pub fn note_replayed() {
+  if wal.wait_synced(wal.last_seq()) { _ = tally.note(Tally.records()) }
 }
 
 // Returns false for a record that can't be read or couldn't have been saved, which stops the
@@ -41,6 +80,12 @@ pub fn save(change: Change) fails Unsaved {
   claim wal.write.calls.size <= 1
   claim succeeds == (wal.write returned _)
 
+  // The tally counts each record that's written, and holds the log to every one but a move.
+  claim Tally.add_record.calls.size == if succeeds { 1 } else { 0 }
+  claim before Tally.add_record(is_to_be_confirmed) {
+    is_to_be_confirmed == (change is not :put_back(_))
+  }
+
   // Putting a piece back takes no memory, so only the disk can refuse it.
   claim wal.write called
     or (change is not :put_back(_) and config.has_memory_for_growth returned false)
@@ -51,11 +96,32 @@ pub fn save(change: Change) fails Unsaved {
     if change is not :put_back(_) { Log.line("can't save a change: {reason}") }
     fail Unsaved.disk
   }
+
+  // Nobody is told that a move has been saved.
+  Tally.add_record(is_to_be_confirmed: change is not :put_back(_))
 }
 
-// Waits until every change so far is on the disk. If it returns false, they may or may not last.
+// Waits until every change so far is on the disk, and in the tally, so that it may be confirmed. If
+// it returns false, they may or may not last.
 pub fn wait_until_durable() -> Bool {
-  claim result == any wal.last_seq() returned newest { wal.wait_synced(newest) returned true }
+  claim result
+    == (any wal.last_seq() returned newest { wal.wait_synced(newest) returned true }
+      and not tally.note returned false)
 
-  wal.wait_synced(wal.last_seq())
+  // The tally has every change that may now be confirmed, and is never ahead of the disk.
+  claim if result {
+    any Tally.due() returned needed {
+      tally.note(needed) returned true or any Tally.noted() returned noted { needed <= noted }
+    }
+  }
+
+  claim before tally.note(records) {
+    Tally.due() returned records
+      and after Tally.due() returned _ {
+        any wal.last_seq() returned newest { wal.wait_synced(newest) returned true }
+      }
+  }
+
+  due = Tally.due()
+  wal.wait_synced(wal.last_seq()) and (due <= Tally.noted() or tally.note(due))
 }

@@ -11,6 +11,7 @@ import ./bench { Bench }
 import ./desk { Desk, SharedBench }
 import ./journal
 import ./talk
+import ./tally { Tally }
 
 // The log is written only by the methods that are proved to save just what they change.
 claim never uses wal.write except [journal.save]
@@ -33,6 +34,7 @@ data Options is cli.Cli {
 }
 
 fn serve(address: net.Address) {
+  journal.note_replayed()
   has_listened = listener.serve(
     address.host,
     address.port,
@@ -40,7 +42,7 @@ fn serve(address: net.Address) {
     port => Console.line("listening on {address.line_with_port(port)}"),
     connection => talk.handle_connection(edit connection),
     talk.send_goodbye,
-    background: desk.keep_saving_moves,
+    background: () => _ = tasks.all(desk.keep_saving_moves, tally.keep_syncing),
   )
   if not has_listened { tasks.quit(1) }
   desk.save_moves()  // The log is about to close.
@@ -54,8 +56,8 @@ fn main() {
   folder: Path = options.data?.path() else "data"
 
   var bench = Bench.new()
-  var log = journal.open(folder, edit bench)
-  with wal.Wal = edit log {
+  (log, tally_file) = journal.open(folder, edit bench)
+  with wal.Wal = take log, Tally = take tally_file {
     with Desk = SharedBench.new(bench) {
       tasks.cancel_when(() => serve(options.listen), journal.run_writer)
     }

@@ -2,8 +2,8 @@
 import concurrency_check { Timing }
 import tasks
 import server/scenarios {
-  checkpoint, close, kill, power_loss, read_file_bytes, send_sigterm, set_disk_fault, start, wait,
-  write_bytes, write_bytes_until, write_file,
+  checkpoint, close, kill, power_loss, read_file_bytes, remove_file, send_sigterm, set_disk_fault,
+  start, wait, write_bytes, write_bytes_until, write_file,
 }
 import ./angles { Degrees }
 import ./model { Bearing, Logger, Model, Results, Step, Stop, Structures, Tilt }
@@ -1265,6 +1265,89 @@ test "a log that has lost confirmed changes is refused until it's put back" {
     expect try_to_start()
     expect send("office", "RESULTS 1") == "FILED 1 ann 180.00/30.00"
     expect send("office", "REGISTER 900 1000 90 60") == "OK 4"
+  })
+}
+
+test "someone may choose to go on without the changes that were lost" {
+  with_server(() => {
+    (before_filing, _) = file_one_piece_of_three()
+    shut_down(each(:kill, :sigterm))
+    write_file("data/bench.0", contents("data/bench.0")[..before_filing])
+    for _ in 0..2 { expect not try_to_start() }
+
+    for path in ["data/answered", "data/bench.end"] { remove_file(path) }
+    expect try_to_start()
+    expect send("office", "STATUS") == "STATUS queued 2 held 0 filed 0"
+    expect send("office", "REGISTER 200 300 90 60") == "OK 3"
+    restart(:kill)
+    expect send("new office", "STATUS") == "STATUS queued 3 held 0 filed 0"
+  })
+}
+
+test "data with no tally opens and is answered from, even on a full disk, and then gets one" {
+  with_server(() => {
+    register_pieces(1)
+    send_sigterm()
+    remove_file("data/answered")
+    is_full = each(false, true)
+    if is_full { set_disk_fault(:full) }
+    since = checkpoint()
+    expect try_to_start() and since.was_logged("taken to be whole")
+    expect send("office", "RESULTS 1") == "QUEUED 1"
+    if is_full {
+      set_disk_fault(:ok)
+      wait(5s)
+      expect send("office", registration(2)) == "OK 2"
+    }
+
+    kill()
+    damage_log(:emptied_with_the_other, 0)
+    expect not try_to_start()
+  })
+}
+
+test "a tally that's cut short is refused, and one that a power failure could have garbled isn't" {
+  with_server(() => {
+    register_pieces(1)
+    kill()
+    whole = contents("data/answered")
+    at = each(0, 7, 11)
+    write_file("data/answered", whole[..at])
+    expect not try_to_start()
+
+    var garbled = copy whole
+    garbled[at] ^= 4
+    write_file("data/answered", garbled)
+    expect try_to_start()
+    expect send("office", "RESULTS 1") == "QUEUED 1"
+  })
+}
+
+test "of changes that are confirmed at the same time, the log can't lose even the last" {
+  with_server(() => {
+    replies =
+      simulate(only: [], () => tasks.map_index(3, i => send("rig-{i}", registration(i + 1))))
+    expect replies.sorted() == ["OK 1", "OK 2", "OK 3"]
+    kill()
+    damage_log(:cut, 30)  // The log may end with 16 bytes of its own, after the last record.
+    expect not try_to_start()
+  })
+}
+
+test "whatever fails as the tally is made and first written, the bench starts again" {
+  with_server(() => {
+    register_pieces(1)
+    kill()
+    remove_file("data/answered")
+    reply = simulate(() => {
+      start([])
+      send("new rig", registration(2))
+    })
+
+    power_loss()
+    expect try_to_start()
+    results = send("office", "RESULTS 2")
+    expect results == "QUEUED 2" or (results == "ERR missing" and reply != "OK 2")
   })
 }
 

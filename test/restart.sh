@@ -1,5 +1,5 @@
 #!/bin/bash
-# Runs the built server through a kill and two shutdowns, on real sockets and a real disk.
+# Runs the built server through kills and shutdowns, on real sockets and a real disk.
 # The test runner sets PROGRAM and PORT.
 set -e
 set -m  # Without job control, a background program ignores SIGINT.
@@ -73,3 +73,19 @@ for log in data/bench.0 data/bench.1; do
   if [ -s "$log" ]; then truncate -s 100 "$log"; fi
 done
 expect_exit_code 4
+
+# So is one that loses its end after a kill, until someone chooses to go on.
+rm -r data
+start_server
+expect_reply 'REGISTER 0 100 90 60' 'OK 1'
+expect_reply 'REGISTER 100 200 90 60' 'OK 2'
+kill -9 "$pid"
+wait "$pid" 2> /dev/null || true
+truncate -s 80 data/bench.0  # This is partway through the second record.
+expect_exit_code 4
+expect_exit_code 4
+
+rm -f data/answered data/bench.end
+start_server
+expect_reply 'STATUS' 'STATUS queued 1 held 0 filed 0'
+stop_server TERM
