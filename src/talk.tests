@@ -78,3 +78,38 @@ test "a logger that acknowledges and leaves at once has filed its piece" {
 
   expect lines == ["rig: OK 1", "ann: {piece}", "office: FILED 1 ann 10.00/20.00"]
 }
+
+// ## Unfinished lines
+
+// A client that sends its text after `delay_ms`, and then closes its sending side.
+fn piped(name: Str, delay_ms: Int, text: Str) -> Client {
+  var sender = client(name, delay_ms, text)
+  sender.steps.push(Step { action: :shutdown })
+  sender
+}
+
+test "a last line with no newline isn't run, and its sender is told, unless it's blank" {
+  clients = [
+    piped("rig", 100, "REGISTER 0 100 90 60 90/0\nREGISTER 100 200 90 60 45/120"),
+    piped("office", 1000, "STATUS\n  "),
+  ]
+
+  expect transcript(clients, (_, _) => [])
+    == ["rig: OK 1", "rig: BYE unfinished", "office: STATUS queued 1 held 0 filed 0"]
+}
+
+test "a logger whose ACK is unfinished is told, and its piece goes back" {
+  clients = [
+    client("rig", 100, "REGISTER 0 100 90 60 90/0\n"),
+    client("ann", 200, "TAKE ann\n"),
+    client("bo", 1000, "TAKE bo\n"),
+  ]
+
+  lines = transcript(clients, (name, line) => {
+    if name != "ann" or not line.starts_with("PIECE") { return [] }
+    [send(10, "ACK 1 180/3"), Step { after_ms: 10, action: :shutdown }]
+  })
+
+  taken = "PIECE 1 0 100 90.00 60.00 90.00/0.00"
+  expect lines == ["rig: OK 1", "ann: {taken}", "ann: BYE unfinished", "bo: {taken}"]
+}
