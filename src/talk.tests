@@ -113,3 +113,53 @@ test "a logger whose ACK is unfinished is told, and its piece goes back" {
   taken = "PIECE 1 0 100 90.00 60.00 90.00/0.00"
   expect lines == ["rig: OK 1", "ann: {taken}", "ann: BYE unfinished", "bo: {taken}"]
 }
+
+type Line = register | register_with_crlf | blank
+type Position = Int where 0 <= it <= 100
+
+test "wherever a file is cut off, every line that was begun gets a reply, and only whole ones run" (
+  lines: List<Line>,
+  cut_from_end: Position,
+  pause_at: Position,
+) {
+  var file = "STATUS\n"
+  for at, line in lines {
+    file.add(match line {
+      :register => "REGISTER {at} {at + 1} 90 60 45/120\n"
+      :register_with_crlf => "  REGISTER {at} {at + 1} 90 60\r\n"
+      :blank => " \t\r\n"
+    })
+  }
+
+  sent = file.first_bytes(max(file.size - cut_from_end, 7))
+  (whole_lines, rest) = sent.cut_last('\n')
+  count = whole_lines.count("REGISTER")
+  var expected =
+    ["rig: STATUS queued 0 held 0 filed 0"] + List.filled_by(count, at => "rig: OK {at + 1}")
+  if not (rest else "").is_blank() { expected.push("rig: BYE unfinished") }
+  expected.push("office: STATUS queued {count} held 0 filed 0")
+
+  split = max(sent.size - pause_at, 1)
+  var rig = client("rig", 100, sent[..split])
+  rig.steps += [send(50, sent[split..]), Step { action: :shutdown }]
+  expect transcript([rig, client("office", 9000, "STATUS\n")], (_, _) => []) == expected
+}
+
+test "a client that closes as it waits in a TAKE has left, whatever it sent after that" {
+  clients = [
+    piped("ann", 100, "TAKE ann\n{each("ACK 1 10/2", "STATUS\nACK 1 10/2")}"),
+    client("rig", 1000, "REGISTER 0 450 90 60 45/120\nRESULTS 1\n"),
+  ]
+
+  expect transcript(clients, (_, _) => []) == ["rig: OK 1", "rig: QUEUED 1"]
+}
+
+test "a stranger that's cut off for speaking another protocol isn't told of an unfinished line" {
+  stun: List<u8> = [0, 1, 0, 0, 0x21, 0x12, 0xA4, 0x42] + List.filled(12, u8(7))
+  opening = each(stun, copy "POST / HTTP/1.1\r\n\r\nREGISTER 0 1 0 0".bytes)
+  steps = [
+    Step { after_ms: 100, action: :dial(7000) },
+    Step { after_ms: 1, action: :send(opening) },
+  ]
+  expect transcript([Client { name: "stranger", steps }], (_, _) => []).is_empty()
+}
