@@ -25,6 +25,7 @@ None.
     order.
 13. After a kill or a shutdown, a log that has lost a confirmed change never opens unless someone
     chooses that. README.md gives the losses that can't be told.
+14. A line that wasn't finished changes nothing.
 
 ## Other rules
 - A blank line is empty, or has only spaces, tabs and carriage returns. It gets no reply and changes

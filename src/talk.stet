@@ -32,6 +32,7 @@ pub fn handle_connection(edit connection: listener.Connection) {
   // No reply is sent until all that its request changed or saw is on the disk.
   claim before listener.Connection.send(_, reply) {
     reply == "BYE disk\n"
+      or reply == "BYE unfinished\n"
       or reply == "ERR unknown\n"
       or (after respond returned _ { journal.wait_until_durable returned true }
         and after respond failed _ { journal.wait_until_durable returned true })
@@ -39,8 +40,16 @@ pub fn handle_connection(edit connection: listener.Connection) {
 
   // A blank line is neither run nor answered.
   claim before protocol.parse(line) { not protocol.is_blank(line) }
-  claim before listener.Connection.send(_, _) {
-    last listener.Connection.read_line(_, _) returned line and not protocol.is_blank(line)
+  claim before listener.Connection.send(_, reply) {
+    (last listener.Connection.read_line(_, _) returned line and not protocol.is_blank(line))
+      or (reply == "BYE unfinished\n"
+        and last listener.Connection.read_some(_, _) returned part
+        and not protocol.is_blank(part))
+  }
+
+  // Only a line that was finished is run.
+  claim before protocol.parse(line) {
+    last listener.Connection.read_line(_, _) returned whole and line == whole
   }
 
   // Nothing is read or run after a line that isn't a command, unless the connection is established.
@@ -82,7 +91,7 @@ pub fn handle_connection(edit connection: listener.Connection) {
     invariant is_established or not desk.wait_for_piece returned some(_)
 
     connection.mark_idle()  // A shutdown doesn't wait for a connection that is between requests.
-    line = connection.read_line(max_line_size)
+    line = next_line(edit connection)
     if protocol.is_blank(line) { continue }
     connection.evict_when_full = options.evict_when_full
 
@@ -110,6 +119,21 @@ pub fn handle_connection(edit connection: listener.Connection) {
     connection.send("{reply}\n")
     connection.flush()  // The next request may wait, for a piece or for the disk.
     if not reply.starts_with("ERR") { is_established = true }
+  }
+}
+
+// Reads a whole line. A client that closes partway through one is told, since it may not know.
+fn next_line(edit connection: listener.Connection) -> List<u8> {
+  connection.read_line(max_line_size) catch :closed {
+    // This fails too if nothing was left, or if the client was speaking another protocol.
+    part = connection.read_some(max_line_size + 1)
+    if not protocol.is_blank(part) {
+      connection.send("BYE unfinished\n")
+      connection.mark_idle()  // Otherwise the failure would reset the connection.
+      connection.flush()
+    }
+
+    fail listener.EndReason.closed
   }
 }
 

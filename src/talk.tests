@@ -60,8 +60,14 @@ test "however a logger goes away, the next in line gets its piece" {
     [send(10, "ACK 1 30/40\n")]
   })
 
-  expect lines.filter(line => not line.starts_with("rig"))
-    == ["ann: {piece}", "bo: {piece}", "bo: OK 1", "office: FILED 1 bo 30.00/40.00"]
+  var expected: List<Text> = [
+    "ann: {piece}",
+    "bo: {piece}",
+    "bo: OK 1",
+    "office: FILED 1 bo 30.00/40.00",
+  ]
+  if departure is :shutdown and unfinished_ack != "" { expected.insert(1, "ann: BYE unfinished") }
+  expect lines.filter(line => not line.starts_with("rig")) == expected
 }
 
 test "a logger that acknowledges and leaves at once has filed its piece" {
