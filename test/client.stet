@@ -3,13 +3,20 @@ import exec
 import net
 import server/listener
 
-pub fn start_server(port: net.Port, settings: List<exec.EnvVar> = []) -> exec.Child {
+pub fn server_command(port: net.Port) -> exec.Command {
   program = Env.get("PROGRAM") else panic("PROGRAM isn't set")
-  command = exec.any_program(program, ["--listen", "127.0.0.1:{port}"])
-  :started(server) = exec.start(command, exec.Start { output: :pipe, error: :inherit, settings })
-    else panic("the server didn't start")
-  if Exec.stream(server, :output)?.next() is none { panic("the server didn't listen") }
-  server
+  exec.any_program(program, ["--listen", "127.0.0.1:{port}"])
+}
+
+// Returns none if the server exits without listening.
+pub fn try_to_start_server(port: net.Port, settings: List<exec.EnvVar>) -> exec.Child? {
+  options = exec.Start { output: :pipe, error: :inherit, settings }
+  :started(server) = exec.start(server_command(port), options) else panic("the server didn't start")
+  if Exec.stream(server, :output)?.next() is none { none } else { server }
+}
+
+pub fn start_server(port: net.Port, settings: List<exec.EnvVar> = []) -> exec.Child {
+  try_to_start_server(port, settings) else panic("the server didn't listen")
 }
 
 pub fn stop_server(take server: exec.Child) {
