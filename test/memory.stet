@@ -1,11 +1,14 @@
 // Starts the built server on data that there's barely memory for, or too little. The test runner
 // sets PROGRAM and PORT.
 import exec
+import io
 import net
 import settings
 import system
 import tasks
-import ./client { expect_reply, reply_to, server_command, start_server, stop_server }
+import ./client {
+  ask, expect_reply, reply_to, server_command, start_server, stop_server, try_to_start_server,
+}
 
 const piece_count = 20_000
 
@@ -44,12 +47,77 @@ fn expect_refusal(port: net.Port, megabytes: Int) {
   }
 }
 
+// The server has room for four connections for each MB, and every one of them is answered.
+fn expect_answers(port: net.Port, megabytes: Int) {
+  crowd = List.filled_by(4 * megabytes, _ => connect(port))
+  for socket in crowd {
+    for (question, answer) in [
+      ("STATUS", "STATUS "),
+      ("SHOW 1", "PIECE 1 "),
+      ("LIST 0 1000", "LISTED"),
+    ] {
+      _ = ask(socket, question, answer)
+    }
+  }
+}
+
+// Whatever its memory, a server either refuses to start or answers.
+fn try_each_size(port: net.Port) {
+  for megabytes in reverse 16..64 {
+    if try_to_start_server(port, memory(megabytes)) is some(server) {
+      expect_answers(port, megabytes)
+      stop_server(server)
+    } else {
+      expect_refusal(port, megabytes)
+    }
+  }
+}
+
+type Work = register | file | withdraw
+
+fn work_until_full(socket: net.Conn, client: Int, structures: Int, work: Work) {
+  var depth = client
+  loop {
+    id = reply_to(socket, registration(depth, structures)).strip_prefix("OK ") else break
+    depth += client_count
+    request = match work {
+      :register => continue
+      :file => {
+        (taken, _) = ask(socket, "TAKE bo", "PIECE ").cut(' ')
+        "ACK {taken}{" 45/60".repeat(structures)}"
+      }
+      :withdraw => "WITHDRAW {id} cy"
+    }
+
+    if not reply_to(socket, request).starts_with("OK ") { break }
+  }
+
+  expect_reply(socket, registration(depth, structures), "ERR full")
+}
+
+// Small pieces fill the memory in larger steps, as the bench's lists grow.
+fn restart_when_full(port: net.Port, megabytes: Int, structures: Int, work: Work) {
+  io.remove_tree("data")
+  server = start_server(port, memory(megabytes))
+  tasks.each_index(client_count, client => work_until_full(connect(port), client, structures, work))
+  _ = exec.stop(server, :kill, 10s)
+
+  restarted = start_server(port, memory(megabytes))
+  expect_answers(port, megabytes)
+  stop_server(restarted)
+}
+
 fn main() {
   port = settings.port("PORT") else panic("PORT isn't set")
   register_large_pieces(port)
+  try_each_size(port)
   expect_refusal(port, 32)
 
   server = start_server(port, memory(64))
   expect_reply(connect(port), "STATUS", "STATUS queued {piece_count} held 0 filed 0")
   stop_server(server)
+
+  for work in Work.all {
+    for structures in [0, 100] { restart_when_full(port, 16, structures, work) }
+  }
 }
