@@ -2,6 +2,7 @@
 // it is pieces and results, which are kept for good.
 import bytes
 import error
+import serving
 import server/config
 import server/wal
 import ./bench { Bench, Change }
@@ -10,16 +11,29 @@ import ./tally { Tally, TallyFile }
 
 const log_name = "bench"
 
+// Changes are refused at 70% of the memory limit, and the last one may add a few more. Connections
+// can take another 8%, and past 93% the runtime stops them all.
+const max_data_percent = 85
+
 // Opens the log in `folder`, and replays it onto `bench`.
 pub fn open(folder: Path, edit bench: Bench) -> (wal.Writer, TallyFile) {
   confirmed = tally.read(folder)
   if confirmed is some(count) { check_log_has(folder, count) }
 
-  var records = 0
+  // Memory is checked as the bench grows, or a container's limit could kill it without a word.
+  var records = 0, is_too_large = false
   var log = wal.open(folder, log_name, record => {
     records += 1
-    replay(record, edit bench)
-  })
+    if not replay(record, edit bench) { return false }
+    is_too_large = serving.lasts_past(max_data_percent, 0)
+    not is_too_large
+  }) catch e {
+    if not is_too_large { fail e }
+    fail config.exit_error(
+      1,
+      "there's too little memory for the data in {folder}, which is unharmed. Raise STET_MEMORY",
+    )
+  }
 
   log.disable_checkpoints()
   if confirmed is none and records > 0 {

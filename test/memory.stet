@@ -75,10 +75,16 @@ fn try_each_size(port: net.Port) {
 
 type Work = register | file | withdraw
 
+// Returns none once the server is full.
+fn try_change(socket: net.Conn, request: Str) -> Text? {
+  reply = reply_to(socket, request)
+  if reply == "ERR full" { return none }
+  reply.strip_prefix("OK ") else panic("{request} got {reply}")
+}
+
 fn work_until_full(socket: net.Conn, client: Int, structures: Int, work: Work) {
   var depth = client
-  loop {
-    id = reply_to(socket, registration(depth, structures)).strip_prefix("OK ") else break
+  while try_change(socket, registration(depth, structures)) is some(id) {
     depth += client_count
     request = match work {
       :register => continue
@@ -89,10 +95,8 @@ fn work_until_full(socket: net.Conn, client: Int, structures: Int, work: Work) {
       :withdraw => "WITHDRAW {id} cy"
     }
 
-    if not reply_to(socket, request).starts_with("OK ") { break }
+    if try_change(socket, request) is none { return }
   }
-
-  expect_reply(socket, registration(depth, structures), "ERR full")
 }
 
 // Small pieces fill the memory in larger steps, as the bench's lists grow.
