@@ -85,6 +85,52 @@ fn make_room_for_a_newcomer(port: net.Port) {
   stop_server(server)
 }
 
+// An idle client gives way, and a logger that has a piece or waits for one doesn't.
+fn replace_an_idle_client(port: net.Port) {
+  io.remove_tree("data")
+  server = start_server(port, small_memory())
+  (ann, bo) = (connect(port), connect(port))
+  expect_reply(ann, registration(1), "OK 1")
+  _ = ask(ann, "TAKE ann", "PIECE 1 ")
+  bo.add("TAKE bo\n")
+  crowd = List.filled_by(126, _ => connect(port))
+  for socket in crowd {
+    expect_reply(socket, "STATUS", "STATUS queued 0 held 1 filed 0")
+  }
+
+  _ = tasks.sleep(7s)
+  expect_reply(connect(port), registration(2), "OK 2")
+  _ = ask(bo, "", "PIECE 2 ")
+  expect_reply(ann, "ACK 1{angles()}", "OK 1")
+  stop_server(server)
+
+  reasons = crowd.map(socket => read_goodbye(socket))
+  if reasons.sorted() != ["idle"] + List<Text>.filled(125, "stopping") {
+    panic("the crowd got {reasons}")
+  }
+}
+
+fn keep_every_logger(port: net.Port) {
+  io.remove_tree("data")
+  server = start_server(port, small_memory())
+  holders = List.filled_by(64, _ => connect(port))
+  for at, socket in holders {
+    expect_reply(socket, registration(at + 1), "OK {at + 1}")
+    _ = ask(socket, "TAKE ann", "PIECE {at + 1} ")
+  }
+
+  waiters = List.filled_by(64, _ => connect(port))
+  for socket in waiters { socket.add("TAKE bo\n") }
+
+  _ = tasks.sleep(7s)
+  expect_reply(connect(port), "STATUS", "BYE full")
+  expect_reply(holders[0], "STATUS", "STATUS queued 0 held 64 filed 0")
+  stop_server(server)
+  if not waiters.all(socket => read_goodbye(socket) == "stopping") {
+    panic("a waiter was sent away")
+  }
+}
+
 // Returns the number that the first piece to be refused would have had.
 fn register_until_full(rig: net.Conn, first: Int) -> Int {
   for id in first..too_many_pieces {
@@ -220,5 +266,7 @@ fn main() {
   fill_with_connections(port)
   fill_with_data(port)
   make_room_for_a_newcomer(port)
+  replace_an_idle_client(port)
+  keep_every_logger(port)
   for are_pieces_filed in [false, true] { fill_with_both(port, are_pieces_filed) }
 }
