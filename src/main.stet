@@ -33,12 +33,12 @@ data Options is cli.Cli {
   data: cli.File?,      // the folder that holds the pieces and results (data by default)
 }
 
-fn serve(address: net.Address) {
+fn serve(address: net.Address, limits: listener.Options) {
   journal.note_replayed()
   has_listened = listener.serve(
     address.host,
     address.port,
-    talk.options,
+    limits,
     port => Console.line("listening on {address.line_with_port(port)}"),
     connection => talk.handle_connection(edit connection),
     talk.send_goodbye,
@@ -48,9 +48,7 @@ fn serve(address: net.Address) {
   desk.save_moves()  // The log is about to close.
 }
 
-// The exit code is 2 for a bad option, 3 if the data is in use, 4 if it's damaged, and 1 for any
-// other failure.
-fn main() {
+fn run(limits: listener.Options) {
   system.private_file_modes()  // so that this machine's other users can't read what it saves
   options = cli.read<Options>("bench")
   folder: Path = options.data?.path() else "data"
@@ -59,7 +57,11 @@ fn main() {
   (log, tally_file) = journal.open(folder, edit bench)
   with wal.Wal = take log, Tally = take tally_file {
     with Desk = SharedBench.new(bench) {
-      tasks.cancel_when(() => serve(options.listen), journal.run_writer)
+      tasks.cancel_when(() => serve(options.listen, limits), journal.run_writer)
     }
   }
 }
+
+// The exit code is 2 for a bad option, 3 if the data is in use, 4 if it's damaged, and 1 for any
+// other failure.
+fn main() { run(talk.options) }
