@@ -26,6 +26,7 @@ None.
 13. After a kill or a shutdown, a log that has lost a confirmed change never opens unless someone
     chooses that. README.md gives the losses that can't be told.
 14. A line that wasn't finished changes nothing.
+15. A logger that holds a piece, or waits for one, is never sent away to make room for a newcomer.
 
 ## Other rules
 - A blank line is empty, or has only spaces, tabs and carriage returns. It gets no reply and changes
@@ -62,8 +63,10 @@ None.
   until there's more. 100 MB holds about 400,000 pieces with 3 structures, or 37,000 with 100.
 - There's room for four connections for each MB of the server's memory, which `STET_MEMORY` sets, or
   fewer if it runs short of file descriptors. A client that there's no room for gets `BYE full`.
-- A full server makes room for a newcomer by sending away a client that has sent no line, with
-  `BYE full`, or one that has sent only blank lines and then paused for 5 seconds, with `BYE idle`.
+- A client that has sent no line but blank ones may lose its place to a newcomer without 5 seconds
+  of silence, with `BYE full`: in a flood of new clients, or if it takes that long over a line.
+- A client that the server can't write to, since it has left its replies unread, keeps its place on
+  a full server until its minute is up.
 - A logger's name is 1 to 64 ASCII letters, digits, dots, underscores or hyphens. It only labels the
   results. A piece belongs to its connection, so a logger that reconnects has to take it again.
 - A logger that closes just its sending side has disconnected.

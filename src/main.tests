@@ -1788,7 +1788,9 @@ fn expect_room_made_by_the_idle(crowd: [Past]) {
     expect send("too early", "STATUS") == "BYE full"
     for _ in 0..7 {
       wait(1s)
-      for at, past in in_order { _ = exchange("{at}", past.goes_on_with, 1ms) }
+      for at, past in in_order {
+        expect not exchange("{at}", past.goes_on_with, 50ms).contains("BYE")
+      }
     }
 
     is_room_made = crowd.any(past => past.gives_way)

@@ -12,6 +12,12 @@ import ./refusal { Refusal, Unsaved }
 // The longest request, with all its structures written in full, is under half of this.
 const max_line_size = 4_096
 
+// What may have arrived of a line before its newline, with a carriage return.
+const max_part_size = max_line_size + 1
+
+// How long a client is silent before it gives way on a full server. The listener fixes this.
+const patience = 5s
+
 pub const options: listener.Options = listener.Options {
   idle_timeout: 1h,  // A logger is silent for as long as it takes to log a piece.
   request_read_timeout: 30s,
@@ -26,6 +32,10 @@ pub const options: listener.Options = listener.Options {
 
 spec fn has_been_established() -> Bool {
   any listener.Connection.send(_, reply) returned _ { not reply.starts_with("ERR") }
+}
+
+spec fn has_no_piece() -> Bool {
+  after desk.wait_for_piece returned some(_) { Desk.held_by returned none }
 }
 
 pub fn handle_connection(edit connection: listener.Connection) {
@@ -74,26 +84,33 @@ pub fn handle_connection(edit connection: listener.Connection) {
   // Any other end comes from the listener, as for a line that's too long or a client that has left.
   claim if fails {
     listener.Connection.read_line failed _
+      or listener.Connection.fill_buffer failed _
+      or listener.Connection.wait_for_more_input_or failed _
       or listener.Connection.send failed _
       or listener.Connection.flush failed _
       or desk.wait_for_piece failed listener.EndReason(_)
   }
 
-  session = Session.open()
-  var is_established = false
+  // The listener may make room with this connection only if it isn't waiting for a piece, and the
+  // desk has said that it has none since it was last given one.
+  claim before desk.wait_for_piece(waiter, _, _) { waiter.evict_when_full is :never }
+  claim before next_line(reader, _) { reader.evict_when_full is :never or has_no_piece() }
 
-  // A full listener makes room by ending a connection that has sent no line. One that has sent only
-  // blank lines has to give way too.
+  session = Session.open()
+  var is_established = false, has_asked = false
+
+  // A full listener may end this connection, except from a TAKE until it has no piece.
   connection.evict_when_full = :any_idle
   loop {
     invariant is_established == has_been_established()
     invariant is_established or not protocol.parse failed Refusal.unknown
     invariant is_established or not desk.wait_for_piece returned some(_)
+    invariant connection.evict_when_full is :never or has_no_piece()
 
     connection.mark_idle()  // A shutdown doesn't wait for a connection that is between requests.
-    line = next_line(edit connection)
+    line = next_line(edit connection, has_asked)
     if protocol.is_blank(line) { continue }
-    connection.evict_when_full = options.evict_when_full
+    has_asked = true
 
     reply = respond(edit connection, session, protocol.parse(line)) catch e {
       match e {
@@ -112,6 +129,10 @@ pub fn handle_connection(edit connection: listener.Connection) {
       }
     }
 
+    if connection.evict_when_full is :never and Desk.held_by(session.id) is none {
+      connection.evict_when_full = :any_idle
+    }
+
     desk.save_moves()
 
     // Even a question or a refusal may have seen a change that a power failure could still undo.
@@ -123,10 +144,13 @@ pub fn handle_connection(edit connection: listener.Connection) {
 }
 
 // Reads a whole line. A client that closes partway through one is told, since it may not know.
-fn next_line(edit connection: listener.Connection) -> List<u8> {
-  connection.read_line(max_line_size) catch :closed {
+fn next_line(edit connection: listener.Connection, has_asked: Bool) -> List<u8> {
+  {
+    if connection.evict_when_full is :any_idle { wait_or_give_way(edit connection, has_asked) }
+    connection.read_line(max_line_size)
+  } catch :closed {
     // This fails too if nothing was left, or if the client was speaking another protocol.
-    part = connection.read_some(max_line_size + 1)
+    part = connection.read_some(max_part_size)
     if not protocol.is_blank(part) {
       connection.send("BYE unfinished\n")
       connection.mark_idle()  // Otherwise the failure would reset the connection.
@@ -137,11 +161,30 @@ fn next_line(edit connection: listener.Connection) -> List<u8> {
   }
 }
 
+// Waits until a line has arrived, unless a newcomer takes the connection's place first. By itself,
+// the listener would end one that's still typing, and would call one that has stalled `:full`.
+fn wait_or_give_way(edit connection: listener.Connection, has_asked: Bool) {
+  while not connection.buffered().has('\n') and connection.buffered_size() <= max_part_size {
+    last_heard = Clock.monotonic()
+    if has_asked and connection.buffered_size() > 0 {
+      // The listener doesn't end this kind of wait.
+      waited = connection.wait_for_more_input_or(tasks.Notify.new(), patience, () => false)
+      if waited is :input { continue }
+    }
+
+    connection.fill_buffer() catch :full {
+      is_silent = Clock.monotonic() - last_heard >= patience
+      fail if is_silent { listener.EndReason.idle } else { listener.EndReason.full }
+    }
+  }
+}
+
 fn respond(edit connection: listener.Connection, session: Session, request: Request) -> Text {
   match request {
     :register(piece) => "OK {Desk.register(piece)}"
     :take_next(logger, timeout) => {
       holder = Holder { session: session.id, logger }
+      connection.evict_when_full = :never
       (id, piece) = desk.wait_for_piece(edit connection, holder, timeout) else return "NONE"
       protocol.format_piece(id, piece)
     }

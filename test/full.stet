@@ -64,7 +64,7 @@ fn fill_with_connections(port: net.Port) {
   stop_server(server)
 }
 
-// A blank line doesn't earn a client its place on a full server, or cost a logger its own.
+// Newcomers take every silent client's place, and a blank line doesn't cost a logger its own.
 fn make_room_for_a_newcomer(port: net.Port) {
   io.remove_tree("data")
   server = start_server(port, small_memory())
@@ -74,11 +74,12 @@ fn make_room_for_a_newcomer(port: net.Port) {
   ann.add("\n")
   blank.add("\n")
 
-  var crowd = crowd_in(port)
+  var earlier = crowd_in(port)
   _ = tasks.sleep(7s)  // The listener gives a client 5 seconds.
-  crowd.append(crowd_in(port))
-  reasons = (read_goodbye(silent), read_goodbye(blank))
-  if reasons != ("full", "idle") { panic("they were sent away with {reasons}") }
+  crowd = crowd_in(port)
+  earlier.append([silent, blank])
+  reasons = earlier.map(socket => read_goodbye(socket))
+  if reasons.any(reason => reason != "idle") { panic("they were sent away with {reasons}") }
 
   for socket in crowd { expect_reply(socket, "RESULTS 1", "HELD 1 ann") }
   expect_reply(ann, "RESULTS 1", "HELD 1 ann")
