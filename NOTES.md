@@ -52,8 +52,9 @@ None.
   every second, before each reply to a command and at a shutdown. A restart before it's saved
   forgets the move.
 - While the disk can't be synced, every command gets `BYE disk`, even `RESULTS` and `ORIENT`, and a
-  logger that sends one loses its piece. That also happens after a crash, until the disk has room
-  for a second copy of the log. Blank lines and `ERR unknown` don't depend on the disk.
+  logger that sends one loses its piece. That also happens at a start, until there's room for a
+  second copy of the log, after a crash or a shutdown in which a full disk kept the log from
+  closing. Blank lines and `ERR unknown` don't depend on the disk.
 - If a change is in the log but the disk refuses to note that in `answered`, every command gets
   `BYE disk` until it can.
 - When memory is nearly full, `REGISTER`, `ACK`, `WITHDRAW`, `REINSTATE`, `CORRECT` and `RELOG` get

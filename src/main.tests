@@ -1082,6 +1082,22 @@ test "a reinstated piece is at the back, even if its move to the front had yet t
   })
 }
 
+test "a bench that says ERR disk gives its results, but after a restart not until there's room" {
+  with_server(() => {
+    register_pieces(1)
+    expect send("ann", "TAKE ann\nACK 1 180/30").ends_with("OK 1")
+    set_disk_fault(:full)
+    expect send("rig", registration(2)) == "ERR disk"
+    expect send("office", "RESULTS 1") == "FILED 1 ann 180.00/30.00"
+
+    restart(each(Stop.all))
+    expect send("new office", "RESULTS 1") == "BYE disk"
+    set_disk_fault(:ok)
+    wait(1m)
+    expect send("later office", "RESULTS 1") == "FILED 1 ann 180.00/30.00"
+  })
+}
+
 test "nobody hears of a piece before it's on the disk" {
   with_server(() => {
     expect send("ann", "TAKE ann") == ""
