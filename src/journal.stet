@@ -55,7 +55,7 @@ fn check_log_has(folder: Path, confirmed: Int) {
   if records < confirmed {
     fail config.exit_error(
       4,
-      "the log in {folder} has lost changes that were confirmed: it has {records} of {confirmed} records. {tally.advice()}",
+      "the log in {folder} has lost confirmed changes (records {records + 1} to {confirmed}). {tally.advice()}",
     )
   }
 }

@@ -34,8 +34,12 @@ spec fn has_been_established() -> Bool {
   any listener.Connection.send(_, reply) returned _ { not reply.starts_with("ERR") }
 }
 
-spec fn has_no_piece() -> Bool {
-  after desk.wait_for_piece returned some(_) { Desk.held_by returned none }
+// The listener is told to keep the connection, unless the desk has said that it has no piece since
+// it was last given one.
+spec fn protects_its_piece(connection: listener.Connection) -> Bool {
+  connection.evict_when_full is :never or after desk.wait_for_piece(_, holder, _) returned some(_) {
+    Desk.held_by(holder.session) returned none
+  }
 }
 
 pub fn handle_connection(edit connection: listener.Connection) {
@@ -67,6 +71,10 @@ pub fn handle_connection(edit connection: listener.Connection) {
     not protocol.parse failed Refusal.unknown or has_been_established()
   }
 
+  claim before wait_or_give_way(_, _) {
+    not protocol.parse failed Refusal.unknown or has_been_established()
+  }
+
   claim before respond(_, _, _) {
     not protocol.parse failed Refusal.unknown or has_been_established()
   }
@@ -91,10 +99,10 @@ pub fn handle_connection(edit connection: listener.Connection) {
       or desk.wait_for_piece failed listener.EndReason(_)
   }
 
-  // The listener may make room with this connection only if it isn't waiting for a piece, and the
-  // desk has said that it has none since it was last given one.
+  // A logger that has a piece, or waits for one, is never offered up to make room for a newcomer.
   claim before desk.wait_for_piece(waiter, _, _) { waiter.evict_when_full is :never }
-  claim before next_line(reader, _) { reader.evict_when_full is :never or has_no_piece() }
+  claim before listener.Connection.read_line(reader, _) { protects_its_piece(reader) }
+  claim before wait_or_give_way(reader, _) { protects_its_piece(reader) }
 
   session = Session.open()
   var is_established = false, has_asked = false
@@ -105,7 +113,8 @@ pub fn handle_connection(edit connection: listener.Connection) {
     invariant is_established == has_been_established()
     invariant is_established or not protocol.parse failed Refusal.unknown
     invariant is_established or not desk.wait_for_piece returned some(_)
-    invariant connection.evict_when_full is :never or has_no_piece()
+    invariant protects_its_piece(connection)
+    invariant every desk.wait_for_piece(_, holder, _) returned _ { holder.session == session.id }
 
     connection.mark_idle()  // A shutdown doesn't wait for a connection that is between requests.
     line = next_line(edit connection, has_asked)
@@ -143,7 +152,7 @@ pub fn handle_connection(edit connection: listener.Connection) {
   }
 }
 
-// Reads a whole line. A client that closes partway through one is told, since it may not know.
+// Reads a whole line. A client that closes partway through one is told that it wasn't run.
 fn next_line(edit connection: listener.Connection, has_asked: Bool) -> List<u8> {
   {
     if connection.evict_when_full is :any_idle { wait_or_give_way(edit connection, has_asked) }
@@ -162,7 +171,8 @@ fn next_line(edit connection: listener.Connection, has_asked: Bool) -> List<u8> 
 }
 
 // Waits until a line has arrived, unless a newcomer takes the connection's place first. By itself,
-// the listener would end one that's still typing, and would call one that has stalled `:full`.
+// the listener would end one that's still typing, and would call one that has stalled `:full`. A
+// client that has yet to send a request isn't given time to type.
 fn wait_or_give_way(edit connection: listener.Connection, has_asked: Bool) {
   while not connection.buffered().has('\n') and connection.buffered_size() <= max_part_size {
     last_heard = Clock.monotonic()

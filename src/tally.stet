@@ -3,7 +3,7 @@
 //
 // It counts only records that are on the disk, so no crash leaves it ahead of the log. It's written
 // before each confirmation, which is enough to outlast a kill. It's synced only once a second,
-// since a second sync for each change would halve their speed.
+// since another sync for each change would double its cost.
 import crc
 import io
 import tasks
@@ -16,9 +16,9 @@ pub shared port Tally = TallyFile { add_record, records, due, noted, path, is_op
 
 pub type TallyFile {
   folder: Path,
-  records: Int,  // in the log
-  due: Int = 0,  // The records up to this run's latest change that gets a confirmation.
-  noted: Int = 0,
+  records: Int,    // How many the log has.
+  due: Int = 0,    // How many it had after this run's latest change that gets a confirmation.
+  noted: Int = 0,  // How many this run has written in the file.
   file: io.File? = none,
 }
 
@@ -56,8 +56,9 @@ pub fn read(folder: Path) -> Int? {
   decode(contents)
 }
 
+// What to do about data that's refused.
 pub fn advice() -> LogLine {
-  "Put back a whole copy of the folder. Or, to go on without any changes that are lost, remove the files answered and bench.end from it"
+  "Put back a whole copy, or to go on without what's lost, remove the files answered and bench.end"
 }
 
 // ## Keeping it
