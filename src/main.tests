@@ -62,6 +62,25 @@ test "pieces are numbered as they're registered, and a refused one takes no numb
   })
 }
 
+test "words may have any spaces and tabs between them, but a pair or a number is one word" {
+  with_server(() => {
+    expect send("rig", "REGISTER\t0   100\t90 60 90/0  ") == "OK 1"
+    expect send("rig", "SHOW 001") == "PIECE 1 0 100 90.00 60.00 90.00/0.00"
+    expect send("rig", "REGISTER 100 200 90 60 45 / 120") == "ERR syntax"
+    expect send("rig", "REGISTER 100 200 90,5 60") == "ERR syntax"
+  })
+}
+
+test "the first bad argument decides a refusal, unless there are too few" {
+  with_server(() => {
+    expect send("rig", "REGISTER 5 5 400 60") == "ERR interval"
+    expect send("rig", "REGISTER 0 5 400 x") == "ERR range"
+    expect send("rig", "REGISTER 0 5 x 400") == "ERR syntax"
+    expect send("rig", "REGISTER 5 5 400") == "ERR syntax"
+    expect send("rig", "STATUS") == "STATUS queued 0 held 0 filed 0"
+  })
+}
+
 test "when several drillers register the same depths at once, only one succeeds" {
   with_server(() => {
     replies =
@@ -1245,6 +1264,11 @@ fn try_to_start() -> Bool {
   false
 }
 
+// What README.md says to do, to go on without the changes that a log has lost.
+fn give_up_what_is_lost() {
+  for path in ["data/answered", "data/bench.end"] { remove_file(path) }
+}
+
 // Returns where the log ended before the acknowledgement, and before the last registration.
 fn file_one_piece_of_three() -> (Int, Int) {
   expect send("rig", "REGISTER 0 100 90 60 90/0") == "OK 1"
@@ -1291,12 +1315,67 @@ test "someone may choose to go on without the changes that were lost" {
     write_file("data/bench.0", contents("data/bench.0")[..before_filing])
     for _ in 0..2 { expect not try_to_start() }
 
-    for path in ["data/answered", "data/bench.end"] { remove_file(path) }
+    give_up_what_is_lost()
     expect try_to_start()
     expect send("office", "STATUS") == "STATUS queued 2 held 0 filed 0"
     expect send("office", "REGISTER 200 300 90 60") == "OK 3"
     restart(:kill)
     expect send("new office", "STATUS") == "STATUS queued 3 held 0 filed 0"
+  })
+}
+
+test "a piece whose results were given up is logged again, and its new results last" {
+  with_server(() => {
+    (before_filing, _) = file_one_piece_of_three()
+    kill()
+    write_file("data/bench.0", contents("data/bench.0")[..before_filing])
+    expect not try_to_start()
+
+    give_up_what_is_lost()
+    expect try_to_start()
+    expect send("bo", "TAKE bo") == "PIECE 1 0 100 90.00 60.00 90.00/0.00"
+    expect send("bo", "ACK 1 181/31") == "OK 1"
+    restart(:kill)
+    expect send("office", "RESULTS 1") == "FILED 1 bo 181.00/31.00"
+  })
+}
+
+test "damage with a good record after it can't be given up, and only a whole copy will do" {
+  with_server(() => {
+    (before_filing, before_third) = file_one_piece_of_three()
+    kill()
+    whole =
+      ["data/answered", "data/bench.0", "data/bench.1"].map(path => (copy path, contents(path)))
+    var damaged = contents("data/bench.0")
+    damaged[(before_filing + before_third) / 2] ^= 1
+    write_file("data/bench.0", damaged)
+    expect not try_to_start()
+    give_up_what_is_lost()
+    expect not try_to_start()
+
+    for (path, saved) in whole { write_file(path, saved) }
+    expect try_to_start()
+    expect send("office", "RESULTS 1") == "FILED 1 ann 180.00/30.00"
+    expect send("office", "STATUS") == "STATUS queued 2 held 0 filed 1"
+  })
+}
+
+test "a dropped piece's move counts as confirmed once the log has had it at a clean stop" {
+  with_server(() => {
+    expect send("rig", "REGISTER 0 100 90 60") == "OK 1"
+    expect send("rig", "REGISTER 100 200 90 60") == "OK 2"
+    expect send("ann", "TAKE ann").starts_with("PIECE 1 ")
+    expect send("bo", "TAKE bo").starts_with("PIECE 2 ")
+    before_move = end_of_records("data/bench.0")
+    close("bo")
+    wait(1s)
+    send_sigterm()
+    write_file("data/bench.0", contents("data/bench.0")[..before_move])
+    expect not try_to_start()
+
+    give_up_what_is_lost()
+    expect try_to_start()
+    expect send("cy", "TAKE cy") == "PIECE 1 0 100 90.00 60.00"
   })
 }
 

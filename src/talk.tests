@@ -104,6 +104,23 @@ test "a last line with no newline isn't run, and its sender is told, unless it's
     == ["rig: OK 1", "rig: BYE unfinished", "office: STATUS queued 1 held 0 filed 0"]
 }
 
+test "a client whose only line is unfinished is told so, unless it's too long or has no bytes" {
+  clients = [
+    piped("stranger", 100, "hello"),
+    piped("return", 200, "STATUS\r"),
+    piped("longest", 300, "x".repeat(4_096)),
+    piped("too long", 400, "x".repeat(5_000)),
+    piped("silent", 500, ""),
+  ]
+
+  expect transcript(clients, (_, _) => []) == [
+    "stranger: BYE unfinished",
+    "return: BYE unfinished",
+    "longest: BYE unfinished",
+    "too long: BYE long",
+  ]
+}
+
 test "a logger whose ACK is unfinished is told, and its piece goes back" {
   clients = [
     client("rig", 100, "REGISTER 0 100 90 60 90/0\n"),
