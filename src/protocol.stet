@@ -3,7 +3,7 @@ import ./angles { Alpha, Beta, Degrees, Dip, Orientation, Plunge, Trend }
 import ./bench { Counts, Progress }
 import ./depths { Listing }
 import ./piece { Depth, Filing, Interval, LoggerName, Piece, PieceId, Structure, max_structures }
-import ./refusal { Refusal }
+import ./refusal { Refusal, Unsaved }
 
 pub type Request =
   | register(Piece)
@@ -141,6 +141,11 @@ fn parse_int(word: Str) -> Int { word.to_int() else fail Refusal.syntax }
 
 // ## Replies
 
+// The reply to a TAKE that got no piece.
+pub const no_piece = "NONE"
+
+pub fn format_ok(id: PieceId) -> Text { "OK {id}" }
+
 pub fn format_piece(id: PieceId, piece: Piece) -> Text {
   claim not result.starts_with("ERR")  // So a logger that's given a piece is established.
 
@@ -169,8 +174,12 @@ fn format_filing(filing: Filing) -> Text {
   "{filing.logger}{format_orientations(filing.orientations)}"
 }
 
+pub fn format_oriented(orientations: [Orientation]) -> Text {
+  "ORIENTED{format_orientations(orientations)}"
+}
+
 // Each orientation comes after a space, so that an empty list adds nothing to its line.
-pub fn format_orientations(orientations: [Orientation]) -> Text {
+fn format_orientations(orientations: [Orientation]) -> Text {
   orientations.map(orientation => " {orientation.strike}/{orientation.dip}").join("")
 }
 
@@ -207,4 +216,23 @@ pub fn format_refusal(refusal: Refusal) -> Text {
     :not_withdrawn => "ERR not_withdrawn"
     :replaced(replacement) => "ERR replaced {replacement}"
   }
+}
+
+pub fn format_unsaved(reason: Unsaved) -> Text {
+  match reason {
+    :full => "ERR full"
+    :disk => "ERR disk"
+  }
+}
+
+pub fn is_refusal(reply: Str) -> Bool { reply.starts_with("ERR") }
+
+// The last line that a connection is sent. Each has its newline, so sending it takes no memory.
+pub table Goodbye | line: Str {
+  idle            | "BYE idle\n"
+  long            | "BYE long\n"
+  full            | "BYE full\n"
+  stopping        | "BYE stopping\n"
+  disk            | "BYE disk\n"
+  unfinished      | "BYE unfinished\n"
 }

@@ -6,7 +6,7 @@ import ./bench { Holder }
 import ./desk { Desk, Session }
 import ./geometry
 import ./journal
-import ./protocol { Request }
+import ./protocol { Goodbye, Request }
 import ./refusal { Refusal, Unsaved }
 
 // The longest request, with all its structures written in full, is under half of this.
@@ -133,7 +133,7 @@ pub fn handle_connection(edit connection: listener.Connection) {
           continue
         }
         Refusal(refusal) => protocol.format_refusal(refusal)
-        Unsaved(reason) => "ERR {reason.name}"
+        Unsaved(reason) => protocol.format_unsaved(reason)
         listener.EndReason(reason) => fail reason
       }
     }
@@ -145,10 +145,10 @@ pub fn handle_connection(edit connection: listener.Connection) {
     desk.save_moves()
 
     // Even a question or a refusal may have seen a change that a power failure could still undo.
-    if not journal.wait_until_durable() { return connection.send("BYE disk\n") }
+    if not journal.wait_until_durable() { return connection.send(Goodbye.disk.line) }
     connection.send("{reply}\n")
     connection.flush()  // The next request may wait, for a piece or for the disk.
-    if not reply.starts_with("ERR") { is_established = true }
+    if not protocol.is_refusal(reply) { is_established = true }
   }
 }
 
@@ -161,7 +161,7 @@ fn next_line(edit connection: listener.Connection, has_asked: Bool) -> List<u8> 
     // This fails too if nothing was left, or if the client was speaking another protocol.
     part = connection.read_some(max_part_size)
     if not protocol.is_blank(part) {
-      connection.send("BYE unfinished\n")
+      connection.send(Goodbye.unfinished.line)
       connection.mark_idle()  // Otherwise the failure would reset the connection.
       connection.flush()
     }
@@ -191,31 +191,32 @@ fn wait_or_give_way(edit connection: listener.Connection, has_asked: Bool) {
 
 fn respond(edit connection: listener.Connection, session: Session, request: Request) -> Text {
   match request {
-    :register(piece) => "OK {Desk.register(piece)}"
+    :register(piece) => protocol.format_ok(Desk.register(piece))
     :take_next(logger, timeout) => {
       holder = Holder { session: session.id, logger }
       connection.evict_when_full = :never
-      (id, piece) = desk.wait_for_piece(edit connection, holder, timeout) else return "NONE"
+      (id, piece) =
+        desk.wait_for_piece(edit connection, holder, timeout) else return protocol.no_piece
       protocol.format_piece(id, piece)
     }
     :orient(trend, plunge, structures) => {
       orientations = structures.map(structure => geometry.orient(trend, plunge, structure))
-      "ORIENTED{protocol.format_orientations(orientations)}"
+      protocol.format_oriented(orientations)
     }
     :acknowledge(id, orientations) => {
       Desk.acknowledge(session.id, id, orientations)
-      "OK {id}"
+      protocol.format_ok(id)
     }
     :withdraw(id, by) => {
       Desk.withdraw(session.id, id, by)
-      "OK {id}"
+      protocol.format_ok(id)
     }
     :reinstate(id) => {
       Desk.reinstate(id)
-      "OK {id}"
+      protocol.format_ok(id)
     }
-    :correct(id, by, piece) => "OK {Desk.correct(session.id, id, by, piece)}"
-    :relog(id, by) => "OK {Desk.relog(session.id, id, by)}"
+    :correct(id, by, piece) => protocol.format_ok(Desk.correct(session.id, id, by, piece))
+    :relog(id, by) => protocol.format_ok(Desk.relog(session.id, id, by))
     :show(id) => {
       (piece, _) = Desk.look_up(id) else fail Refusal.missing
       protocol.format_piece(id, piece)
@@ -231,11 +232,13 @@ fn respond(edit connection: listener.Connection, session: Session, request: Requ
 
 // The listener calls this whenever a connection ends, unless handle_connection returned normally.
 pub fn send_goodbye(socket: net.Conn, reason: listener.EndReason) {
-  match reason {
-    :full => _ = Net.write(socket, "BYE full\n")
-    :idle => _ = Net.write(socket, "BYE idle\n")
-    :too_long => _ = Net.write(socket, "BYE long\n")
-    :draining => _ = Net.write(socket, "BYE stopping\n")
-    :stopped(_) | :closed | :aborted => {}
+  goodbye: Goodbye = match reason {
+    :full => :full
+    :idle => :idle
+    :too_long => :long
+    :draining => :stopping
+    :stopped(_) | :closed | :aborted => return
   }
+
+  _ = Net.write(socket, goodbye.line)
 }
