@@ -3,6 +3,7 @@ import net
 import tasks
 import server/listener
 import ./bench { Holder }
+import ./crowding { Place }
 import ./desk { Desk, Session }
 import ./geometry
 import ./journal
@@ -14,9 +15,6 @@ const max_line_size = 4_096
 
 // What may have arrived of a line before its newline, with a carriage return.
 const max_part_size = max_line_size + 1
-
-// How long a client is silent before it gives way on a full server. The listener fixes this.
-const patience = 5s
 
 pub const options: listener.Options = listener.Options {
   idle_timeout: 1h,  // A logger is silent for as long as it takes to log a piece.
@@ -71,7 +69,7 @@ pub fn handle_connection(edit connection: listener.Connection) {
     not protocol.parse failed Refusal.unknown or has_been_established()
   }
 
-  claim before wait_or_give_way(_, _) {
+  claim before crowding.wait_or_give_way(_, _, _) {
     not protocol.parse failed Refusal.unknown or has_been_established()
   }
 
@@ -102,26 +100,27 @@ pub fn handle_connection(edit connection: listener.Connection) {
   // A logger that has a piece, or waits for one, is never offered up to make room for a newcomer.
   claim before desk.wait_for_piece(waiter, _, _) { waiter.evict_when_full is :never }
   claim before listener.Connection.read_line(reader, _) { protects_its_piece(reader) }
-  claim before wait_or_give_way(reader, _) { protects_its_piece(reader) }
+  claim before crowding.wait_or_give_way(reader, _, _) { protects_its_piece(reader) }
 
   session = Session.open()
-  var is_established = false, has_asked = false
-
-  // A full listener may end this connection, except from a TAKE until it has no piece.
-  connection.evict_when_full = :any_idle
+  var place = Place.of_newcomer(edit connection), is_established = false
   loop {
     invariant is_established == has_been_established()
     invariant is_established or not protocol.parse failed Refusal.unknown
     invariant is_established or not desk.wait_for_piece returned some(_)
+    invariant (place is :reserved) == (connection.evict_when_full is :never)
     invariant protects_its_piece(connection)
     invariant every desk.wait_for_piece(_, holder, _) returned _ { holder.session == session.id }
 
     connection.mark_idle()  // A shutdown doesn't wait for a connection that is between requests.
-    line = next_line(edit connection, has_asked)
+    line = next_line(edit connection, place)
     if protocol.is_blank(line) { continue }
-    has_asked = true
 
-    reply = respond(edit connection, session, protocol.parse(line)) catch e {
+    reply = {
+      request = protocol.parse(line)
+      if request is :take_next(_, _) { place.reserve(edit connection) }
+      respond(edit connection, session, request)
+    } catch e {
       match e {
         // This reply says nothing of the bench, so it doesn't wait for the disk.
         Refusal(:unknown) => {
@@ -138,10 +137,7 @@ pub fn handle_connection(edit connection: listener.Connection) {
       }
     }
 
-    if connection.evict_when_full is :never and Desk.held_by(session.id) is none {
-      connection.evict_when_full = :any_idle
-    }
-
+    place.review(edit connection, session)
     desk.save_moves()
 
     // Even a question or a refusal may have seen a change that a power failure could still undo.
@@ -153,9 +149,12 @@ pub fn handle_connection(edit connection: listener.Connection) {
 }
 
 // Reads a whole line. A client that closes partway through one is told that it wasn't run.
-fn next_line(edit connection: listener.Connection, has_asked: Bool) -> List<u8> {
+fn next_line(edit connection: listener.Connection, place: Place) -> List<u8> {
   {
-    if connection.evict_when_full is :any_idle { wait_or_give_way(edit connection, has_asked) }
+    if place is not :reserved {
+      crowding.wait_or_give_way(edit connection, place, max_part_size)
+    }
+
     connection.read_line(max_line_size)
   } catch :closed {
     // This fails too if nothing was left, or if the client was speaking another protocol.
@@ -170,31 +169,11 @@ fn next_line(edit connection: listener.Connection, has_asked: Bool) -> List<u8> 
   }
 }
 
-// Waits until a line has arrived, unless a newcomer takes the connection's place first. By itself,
-// the listener would end one that's still typing, and would call one that has stalled `:full`. A
-// client that has yet to send a request isn't given time to type.
-fn wait_or_give_way(edit connection: listener.Connection, has_asked: Bool) {
-  while not connection.buffered().has('\n') and connection.buffered_size() <= max_part_size {
-    last_heard = Clock.monotonic()
-    if has_asked and connection.buffered_size() > 0 {
-      // The listener doesn't end this kind of wait.
-      waited = connection.wait_for_more_input_or(tasks.Notify.new(), patience, () => false)
-      if waited is :input { continue }
-    }
-
-    connection.fill_buffer() catch :full {
-      is_silent = Clock.monotonic() - last_heard >= patience
-      fail if is_silent { listener.EndReason.idle } else { listener.EndReason.full }
-    }
-  }
-}
-
 fn respond(edit connection: listener.Connection, session: Session, request: Request) -> Text {
   match request {
     :register(piece) => protocol.format_ok(Desk.register(piece))
     :take_next(logger, timeout) => {
       holder = Holder { session: session.id, logger }
-      connection.evict_when_full = :never
       (id, piece) =
         desk.wait_for_piece(edit connection, holder, timeout) else return protocol.no_piece
       protocol.format_piece(id, piece)
