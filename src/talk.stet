@@ -1,8 +1,13 @@
 // Handles one connection: it reads each line, carries out the request, and sends the reply.
 import net
 import tasks
-import server/listener
+import server/listener { Connection }
 import ./bench { Holder }
+import ./conduct {
+  has_been_established, has_disk_failed, is_all_on_the_disk, is_asked_for, is_latest_whole_line,
+  is_stranger, protects_its_piece, says_nothing_of_the_bench, was_ended_by_the_listener,
+  was_given_a_piece,
+}
 import ./crowding { Place }
 import ./desk { Desk, Session }
 import ./geometry
@@ -28,128 +33,64 @@ pub const options: listener.Options = listener.Options {
   limits: tasks.Limits { cpu: :per_slice(10s), memory: (1 << 20) + 16 * max_line_size },
 }
 
-spec fn has_been_established() -> Bool {
-  any listener.Connection.send(_, reply) returned _ { not reply.starts_with("ERR") }
-}
-
-// The listener is told to keep the connection, unless the desk has said that it has no piece since
-// it was last given one.
-spec fn protects_its_piece(connection: listener.Connection) -> Bool {
-  connection.evict_when_full is :never or after desk.wait_for_piece(_, holder, _) returned some(_) {
-    Desk.held_by(holder.session) returned none
-  }
-}
-
-pub fn handle_connection(edit connection: listener.Connection) {
-  // No reply is sent until all that its request changed or saw is on the disk.
-  claim before listener.Connection.send(_, reply) {
-    reply == "BYE disk\n"
-      or reply == "BYE unfinished\n"
-      or reply == "ERR unknown\n"
-      or (after respond returned _ { journal.wait_until_durable returned true }
-        and after respond failed _ { journal.wait_until_durable returned true })
+pub fn handle_connection(edit connection: Connection) {
+  // No reply tells of anything that isn't on the disk.
+  claim before Connection.send(_, reply) {
+    says_nothing_of_the_bench(reply) or is_all_on_the_disk()
   }
 
-  // A blank line is neither run nor answered.
-  claim before protocol.parse(line) { not protocol.is_blank(line) }
-  claim before listener.Connection.send(_, reply) {
-    (last listener.Connection.read_line(_, _) returned line and not protocol.is_blank(line))
-      or (reply == "BYE unfinished\n"
-        and last listener.Connection.read_some(_, _) returned part
-        and not protocol.is_blank(part))
-  }
+  // Only a line that was finished is run, and a blank one is neither run nor answered.
+  claim before protocol.parse(line) { is_latest_whole_line(line) and not protocol.is_blank(line) }
+  claim before Connection.send(_, reply) { is_asked_for(reply) }
 
-  // Only a line that was finished is run.
-  claim before protocol.parse(line) {
-    last listener.Connection.read_line(_, _) returned whole and line == whole
-  }
+  // Nothing more is read or run from a stranger.
+  claim before Connection.read_line(_, _) { not is_stranger() }
+  claim before crowding.wait_or_give_way(_, _, _) { not is_stranger() }
+  claim before respond(_, _, _) { not is_stranger() }
 
-  // Nothing is read or run after a line that isn't a command, unless the connection is established.
-  claim before listener.Connection.read_line(_, _) {
-    not protocol.parse failed Refusal.unknown or has_been_established()
-  }
-
-  claim before crowding.wait_or_give_way(_, _, _) {
-    not protocol.parse failed Refusal.unknown or has_been_established()
-  }
-
-  claim before respond(_, _, _) {
-    not protocol.parse failed Refusal.unknown or has_been_established()
-  }
-
-  // It hangs up on an established connection only if the disk can't be synced.
-  claim if succeeds {
-    journal.wait_until_durable returned false or not has_been_established()
-  }
-
-  // So while the disk works, it never hangs up on a logger that was given a piece.
-  claim if succeeds {
-    journal.wait_until_durable returned false or not desk.wait_for_piece returned some(_)
-  }
-
-  // Any other end comes from the listener, as for a line that's too long or a client that has left.
-  claim if fails {
-    listener.Connection.read_line failed _
-      or listener.Connection.fill_buffer failed _
-      or listener.Connection.wait_for_more_input_or failed _
-      or listener.Connection.send failed _
-      or listener.Connection.flush failed _
-      or desk.wait_for_piece failed listener.EndReason(_)
-  }
+  // While the disk works, it never hangs up on an established client or one that was given a piece.
+  claim if succeeds { has_disk_failed() or not has_been_established() }
+  claim if succeeds { has_disk_failed() or not was_given_a_piece() }
+  claim if fails { was_ended_by_the_listener() }
 
   // A logger that has a piece, or waits for one, is never offered up to make room for a newcomer.
   claim before desk.wait_for_piece(waiter, _, _) { waiter.evict_when_full is :never }
-  claim before listener.Connection.read_line(reader, _) { protects_its_piece(reader) }
+  claim before Connection.read_line(reader, _) { protects_its_piece(reader) }
   claim before crowding.wait_or_give_way(reader, _, _) { protects_its_piece(reader) }
 
   session = Session.open()
-  var place = Place.of_newcomer(edit connection), is_established = false
+  var place = Place.of_newcomer(edit connection)
+
+  // Only a request that's accepted shows that a client speaks this protocol. A refused one is
+  // enough to improve its place, but doesn't establish it.
+  var is_established = false
   loop {
-    invariant is_established == has_been_established()
-    invariant is_established or not protocol.parse failed Refusal.unknown
-    invariant is_established or not desk.wait_for_piece returned some(_)
+    invariant is_established == has_been_established() and not is_stranger()
+    invariant is_established or not was_given_a_piece()
     invariant (place is :reserved) == (connection.evict_when_full is :never)
     invariant protects_its_piece(connection)
     invariant every desk.wait_for_piece(_, holder, _) returned _ { holder.session == session.id }
 
-    connection.mark_idle()  // A shutdown doesn't wait for a connection that is between requests.
     line = next_line(edit connection, place)
     if protocol.is_blank(line) { continue }
 
-    reply = {
-      request = protocol.parse(line)
-      if request is :take_next(_, _) { place.reserve(edit connection) }
-      respond(edit connection, session, request)
-    } catch e {
-      match e {
-        // This reply says nothing of the bench, so it doesn't wait for the disk.
-        Refusal(:unknown) => {
-          connection.send("{protocol.format_refusal(:unknown)}\n")
+    if run_line(edit connection, session, edit place, line) is some(reply) {
+      if not send_once_durable(edit connection, reply) { return }
+      if not protocol.is_refusal(reply) { is_established = true }
+    } else {
+      connection.send("{protocol.format_refusal(:unknown)}\n")
 
-          // A stranger may be speaking another protocol, so its later lines mustn't run.
-          if not is_established { return }
-          connection.flush()
-          continue
-        }
-        Refusal(refusal) => protocol.format_refusal(refusal)
-        Unsaved(reason) => protocol.format_unsaved(reason)
-        listener.EndReason(reason) => fail reason
-      }
+      // A stranger may be speaking another protocol, so its later lines mustn't run.
+      if not is_established { return }
     }
 
-    place.review(edit connection, session)
-    desk.save_moves()
-
-    // Even a question or a refusal may have seen a change that a power failure could still undo.
-    if not journal.wait_until_durable() { return connection.send(Goodbye.disk.line) }
-    connection.send("{reply}\n")
     connection.flush()  // The next request may wait, for a piece or for the disk.
-    if not protocol.is_refusal(reply) { is_established = true }
   }
 }
 
 // Reads a whole line. A client that closes partway through one is told that it wasn't run.
-fn next_line(edit connection: listener.Connection, place: Place) -> List<u8> {
+fn next_line(edit connection: Connection, place: Place) -> List<u8> {
+  connection.mark_idle()  // A shutdown doesn't wait for a connection that is between requests.
   {
     if place is not :reserved {
       crowding.wait_or_give_way(edit connection, place, max_part_size)
@@ -169,7 +110,39 @@ fn next_line(edit connection: listener.Connection, place: Place) -> List<u8> {
   }
 }
 
-fn respond(edit connection: listener.Connection, session: Session, request: Request) -> Text {
+// Returns the reply, which may be a refusal, or none if the line isn't a command.
+fn run_line(edit connection: Connection, session: Session, edit place: Place, line: [u8]) -> Text? {
+  reply = {
+    request = protocol.parse(line)
+    if request is :take_next(_, _) { place.reserve(edit connection) }
+    respond(edit connection, session, request)
+  } catch e {
+    match e {
+      Refusal(:unknown) => return none
+      Refusal(refusal) => protocol.format_refusal(refusal)
+      Unsaved(reason) => protocol.format_unsaved(reason)
+      listener.EndReason(reason) => fail reason
+    }
+  }
+
+  place.review(edit connection, session)
+  reply
+}
+
+// Even a question or a refusal may have seen a change that a power failure could still undo, so
+// every command waits for the disk. If that fails, this says goodbye instead, and returns false.
+fn send_once_durable(edit connection: Connection, reply: Str) -> Bool {
+  desk.save_moves()
+  if not journal.wait_until_durable() {
+    connection.send(Goodbye.disk.line)
+    return false
+  }
+
+  connection.send("{reply}\n")
+  true
+}
+
+fn respond(edit connection: Connection, session: Session, request: Request) -> Text {
   match request {
     :register(piece) => protocol.format_ok(Desk.register(piece))
     :take_next(logger, timeout) => {
