@@ -6,8 +6,8 @@ import serving
 import server/config
 import server/wal
 import ./bench { Bench, Change }
+import ./confirmed_note { ConfirmedNote, NoteFile, WrongSize }
 import ./refusal { Unsaved }
-import ./tally { Tally, TallyFile }
 
 const log_name = "bench"
 
@@ -16,14 +16,17 @@ const log_name = "bench"
 const max_data_percent = 85
 
 // Opens the log in `folder`, and replays it onto `bench`.
-pub fn open(folder: Path, edit bench: Bench) -> (wal.Writer, TallyFile) {
-  confirmed = tally.read(folder)
-  if confirmed is some(count) { check_log_has(folder, count) }
+pub fn open(folder: Path, edit bench: Bench) -> (wal.Writer, NoteFile) {
+  in_note = confirmed_note.read(folder) catch WrongSize { path } {
+    fail loss_error("{path} is damaged")
+  }
+
+  if in_note is some(count) { check_log_has(folder, count) }
 
   // Memory is checked as the bench grows, or a container's limit could kill it without a word.
-  var records = 0, is_too_large = false
+  var in_log = 0, is_too_large = false
   var log = wal.open(folder, log_name, record => {
-    records += 1
+    in_log += 1
     if not replay(record, edit bench) { return false }
     is_too_large = serving.lasts_past(max_data_percent, 0)
     not is_too_large
@@ -36,34 +39,43 @@ pub fn open(folder: Path, edit bench: Bench) -> (wal.Writer, TallyFile) {
   }
 
   log.disable_checkpoints()
-  if confirmed is none and records > 0 {
+  if in_note is none and in_log > 0 {
     Log.line("{folder} has no note of what was confirmed, so its log is taken to be whole")
   }
 
-  (log, TallyFile.new(folder, records))
+  (log, NoteFile.new(folder, in_log))
 }
 
 // This only reads. Opening a damaged log would trim it and move it to the other file, and then
 // putting the whole one back might not work.
-fn check_log_has(folder: Path, confirmed: Int) {
-  var records = 0
+fn check_log_has(folder: Path, in_note: Int) {
+  var in_log = 0
   wal.read(folder, log_name, _ => {
-    records += 1
+    in_log += 1
     true
   }) catch error.Error { cause: :missing, .. } {}
 
-  if records < confirmed {
-    fail config.exit_error(
-      4,
-      "the log in {folder} has lost confirmed changes (records {records + 1} to {confirmed}). {tally.advice()}",
+  if in_log < in_note {
+    fail loss_error(
+      "the log in {folder} has lost confirmed changes (records {in_log + 1} to {in_note})"
     )
   }
 }
 
-// Brings the tally up to date with the log that was opened. The bench can answer questions even if
-// the disk refuses this.
-pub fn note_replayed() {
-  if wal.wait_synced(wal.last_seq()) { _ = tally.note(Tally.records()) }
+// Refuses the data, and says what can be done. At a clean stop, the log's library notes where the
+// log ends in a file of its own, so that has to go too.
+fn loss_error(problem: LogLine) -> error.Error {
+  files: LogLine = "the files {confirmed_note.file_name} and {log_name}.end"
+  config.exit_error(
+    4,
+    "{problem}. Put back a whole copy, or to go on without what's lost, remove {files}",
+  )
+}
+
+// All that the log had at the start counts as confirmed. The bench can answer questions even if the
+// disk refuses to note that.
+pub fn confirm_replayed() {
+  if wal.wait_synced(wal.last_seq()) { _ = confirmed_note.raise_to(ConfirmedNote.in_log()) }
 }
 
 // Returns false for a record that can't be read or couldn't have been saved, which stops the
@@ -94,9 +106,9 @@ pub fn save(change: Change) fails Unsaved {
   claim wal.write.calls.size <= 1
   claim succeeds == (wal.write returned _)
 
-  // The tally counts each record that's written, and holds the log to every one but a move.
-  claim Tally.add_record.calls.size == if succeeds { 1 } else { 0 }
-  claim before Tally.add_record(is_to_be_confirmed) {
+  // The note counts each record that's written, and holds the log to every one but a move.
+  claim ConfirmedNote.add_record.calls.size == if succeeds { 1 } else { 0 }
+  claim before ConfirmedNote.add_record(is_to_be_confirmed) {
     is_to_be_confirmed == (change is not :put_back(_))
   }
 
@@ -112,30 +124,32 @@ pub fn save(change: Change) fails Unsaved {
   }
 
   // Nobody is told that a move has been saved.
-  Tally.add_record(is_to_be_confirmed: change is not :put_back(_))
+  ConfirmedNote.add_record(is_to_be_confirmed: change is not :put_back(_))
 }
 
-// Waits until every change so far is on the disk, and in the tally, so that it may be confirmed. If
+// Waits until every change so far is on the disk, and in the note, so that it may be confirmed. If
 // it returns false, they may or may not last.
 pub fn wait_until_durable() -> Bool {
   claim result
     == (any wal.last_seq() returned newest { wal.wait_synced(newest) returned true }
-      and not tally.note returned false)
+      and not confirmed_note.raise_to returned false)
 
-  // The tally has every change that may now be confirmed, and is never ahead of the disk.
+  // The note has every change that may now be confirmed, and is never ahead of the disk.
   claim if result {
-    any Tally.due() returned needed {
-      tally.note(needed) returned true or any Tally.noted() returned noted { needed <= noted }
+    any ConfirmedNote.to_confirm() returned needed {
+      confirmed_note.raise_to(needed) returned true
+        or any ConfirmedNote.in_note() returned in_note { needed <= in_note }
     }
   }
 
-  claim before tally.note(records) {
-    Tally.due() returned records
-      and after Tally.due() returned _ {
+  claim before confirmed_note.raise_to(count) {
+    ConfirmedNote.to_confirm() returned count
+      and after ConfirmedNote.to_confirm() returned _ {
         any wal.last_seq() returned newest { wal.wait_synced(newest) returned true }
       }
   }
 
-  due = Tally.due()
-  wal.wait_synced(wal.last_seq()) and (due <= Tally.noted() or tally.note(due))
+  to_confirm = ConfirmedNote.to_confirm()
+  wal.wait_synced(wal.last_seq())
+    and (to_confirm <= ConfirmedNote.in_note() or confirmed_note.raise_to(to_confirm))
 }

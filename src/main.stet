@@ -8,10 +8,10 @@ import tasks
 import server/listener
 import server/wal
 import ./bench { Bench }
+import ./confirmed_note { ConfirmedNote }
 import ./desk { Desk, SharedBench }
 import ./journal
 import ./talk
-import ./tally { Tally }
 
 // The log is written only by the methods that are proved to save just what they change.
 claim never uses wal.write except [journal.save]
@@ -34,7 +34,7 @@ data Options is cli.Cli {
 }
 
 fn serve(address: net.Address, limits: listener.Options) {
-  journal.note_replayed()
+  journal.confirm_replayed()
   has_listened = listener.serve(
     address.host,
     address.port,
@@ -42,7 +42,7 @@ fn serve(address: net.Address, limits: listener.Options) {
     port => Console.line("listening on {address.line_with_port(port)}"),
     connection => talk.handle_connection(edit connection),
     talk.send_goodbye,
-    background: () => _ = tasks.all(desk.keep_saving_moves, tally.keep_syncing),
+    background: () => _ = tasks.all(desk.keep_saving_moves, confirmed_note.keep_syncing),
   )
   if not has_listened { tasks.quit(1) }
   desk.save_moves()  // The log is about to close.
@@ -54,8 +54,8 @@ fn run(limits: listener.Options) {
   folder: Path = options.data?.path() else "data"
 
   var bench = Bench.new()
-  (log, tally_file) = journal.open(folder, edit bench)
-  with wal.Wal = take log, Tally = take tally_file {
+  (log, note) = journal.open(folder, edit bench)
+  with wal.Wal = take log, ConfirmedNote = take note {
     with Desk = SharedBench.new(bench) {
       tasks.cancel_when(() => serve(options.listen, limits), journal.run_writer)
     }

@@ -1379,7 +1379,7 @@ test "a dropped piece's move counts as confirmed once the log has had it at a cl
   })
 }
 
-test "data with no tally opens and is answered from, even on a full disk, and then gets one" {
+test "data with no note of what was confirmed opens, even on a full disk, and then gets one" {
   with_server(() => {
     register_pieces(1)
     send_sigterm()
@@ -1401,7 +1401,7 @@ test "data with no tally opens and is answered from, even on a full disk, and th
   })
 }
 
-test "a tally that's cut short is refused, and one that a power failure could have garbled isn't" {
+test "a note that's cut short is refused, and one that a power failure could have garbled isn't" {
   with_server(() => {
     register_pieces(1)
     kill()
@@ -1429,7 +1429,7 @@ test "of changes that are confirmed at the same time, the log can't lose even th
   })
 }
 
-test "whatever fails as the tally is made and first written, the bench starts again" {
+test "whatever fails as the note is made and first written, the bench starts again" {
   with_server(() => {
     register_pieces(1)
     kill()
