@@ -3,6 +3,7 @@
 import bytes
 import error
 import serving
+import tasks
 import server/config
 import server/wal
 import ./bench { Bench, Change }
@@ -15,51 +16,46 @@ const log_name = "bench"
 // can take another 8%, and past 93% the runtime stops them all.
 const max_data_percent = 85
 
+// ## Opening
+
 // Opens the log in `folder`, and replays it onto `bench`.
 pub fn open(folder: Path, edit bench: Bench) -> (wal.Writer, NoteFile) {
-  in_note = confirmed_note.read(folder) catch WrongSize { path } {
-    fail loss_error("{path} is damaged")
-  }
-
-  if in_note is some(count) { check_log_has(folder, count) }
-
-  // Memory is checked as the bench grows, or a container's limit could kill it without a word.
-  var in_log = 0, is_too_large = false
-  var log = wal.open(folder, log_name, record => {
-    in_log += 1
-    if not replay(record, edit bench) { return false }
-    is_too_large = serving.lasts_past(max_data_percent, 0)
-    not is_too_large
-  }) catch e {
-    if not is_too_large { fail e }
-    fail config.exit_error(
-      1,
-      "there's too little memory for the data in {folder}, which is unharmed. Raise STET_MEMORY",
-    )
-  }
-
-  log.disable_checkpoints()
-  if in_note is none and in_log > 0 {
+  has_note = check_for_losses(folder)
+  (log, in_log) = open_and_replay(folder, edit bench)
+  if not has_note and in_log > 0 {
     Log.line("{folder} has no note of what was confirmed, so its log is taken to be whole")
   }
 
   (log, NoteFile.new(folder, in_log))
 }
 
+// Fails if the log lacks a record that was confirmed. Returns false if there's no note to tell by.
+fn check_for_losses(folder: Path) -> Bool {
+  note = confirmed_note.read(folder) catch WrongSize { path } {
+    fail loss_error("{path} is damaged")
+  }
+
+  in_note = note else return false
+  in_log = count_records(folder)
+  if in_log < in_note {
+    fail loss_error(
+      "the log in {folder} has lost confirmed changes (records {in_log + 1} to {in_note})"
+    )
+  }
+
+  true
+}
+
 // This only reads. Opening a damaged log would trim it and move it to the other file, and then
 // putting the whole one back might not work.
-fn check_log_has(folder: Path, in_note: Int) {
+fn count_records(folder: Path) -> Int {
   var in_log = 0
   wal.read(folder, log_name, _ => {
     in_log += 1
     true
   }) catch error.Error { cause: :missing, .. } {}
 
-  if in_log < in_note {
-    fail loss_error(
-      "the log in {folder} has lost confirmed changes (records {in_log + 1} to {in_note})"
-    )
-  }
+  in_log
 }
 
 // Refuses the data, and says what can be done. At a clean stop, the log's library notes where the
@@ -72,10 +68,18 @@ fn loss_error(problem: LogLine) -> error.Error {
   )
 }
 
-// All that the log had at the start counts as confirmed. The bench can answer questions even if the
-// disk refuses to note that.
-pub fn confirm_replayed() {
-  if wal.wait_synced(wal.last_seq()) { _ = confirmed_note.raise_to(ConfirmedNote.in_log()) }
+// Returns the log, and how many records it has.
+fn open_and_replay(folder: Path, edit bench: Bench) -> (wal.Writer, Int) {
+  var in_log = 0
+  var log = wal.open(folder, log_name, record => {
+    if not replay(record, edit bench) { return false }
+    in_log += 1
+    quit_if_short_of_memory(folder)
+    true
+  })
+
+  log.disable_checkpoints()
+  (log, in_log)
 }
 
 // Returns false for a record that can't be read or couldn't have been saved, which stops the
@@ -93,6 +97,25 @@ fn replay(record: [u8], edit bench: Bench) -> Bool {
   bench.replay(change) catch _ { return false }
   true
 }
+
+// Memory is checked as the bench grows, or a container's limit could kill it without a word. This
+// quits because a replay can't fail, except by calling its record damaged.
+fn quit_if_short_of_memory(folder: Path) {
+  if not serving.lasts_past(max_data_percent, 0) { return }
+  Log.line(
+    "error: there's too little memory for the data in {folder}, which is unharmed. Raise STET_MEMORY"
+  )
+
+  tasks.quit(1)
+}
+
+// All that the log had at the start counts as confirmed. The bench can answer questions even if the
+// disk refuses to note that.
+pub fn confirm_replayed() {
+  if wal.wait_synced(wal.last_seq()) { _ = confirmed_note.raise_to(ConfirmedNote.in_log()) }
+}
+
+// ## Saving
 
 // Syncs the log in the background until it's canceled, and then closes it.
 pub fn run_writer() {
