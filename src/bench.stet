@@ -31,6 +31,10 @@ pub type Change =
 
 pub Change is Bytes
 
+// A move takes a dropped piece to the front of the queue. It's the one change that no client asks
+// for, and it has happened whether or not it can be saved.
+pub fn Change.is_move(self) -> Bool { self is :put_back(_) }
+
 pub type Bench {
   pieces: List<Piece> = [],  // Piece number n is at index n - 1.
   depths: Depths = Depths.new(),

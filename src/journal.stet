@@ -139,15 +139,25 @@ pub fn save(change: Change) fails Unsaved {
   claim wal.write called
     or (change is not :put_back(_) and config.has_memory_for_growth returned false)
 
-  if change is not :put_back(_) and not config.has_memory_for_growth() { fail Unsaved.full }
+  if change.is_move() { save_move(change) } else { save_requested(change) }
+}
+
+// A client asked for this change, and is waiting to hear what became of it.
+fn save_requested(change: Change) fails Unsaved {
+  if not config.has_memory_for_growth() { fail Unsaved.full }
   _ = wal.write(bytes.encode(change)) catch reason {
-    // A move is tried again until it's saved, and a line for each try would flood the log.
-    if change is not :put_back(_) { Log.line("can't save a change: {reason}") }
+    Log.line("can't save a change: {reason}")
     fail Unsaved.disk
   }
 
-  // Nobody is told that a move has been saved.
-  ConfirmedNote.add_record(is_to_be_confirmed: change is not :put_back(_))
+  ConfirmedNote.add_record(is_to_be_confirmed: true)
+}
+
+// A move takes no memory, and nobody is told that it's saved. It's tried again until the disk takes
+// it, so a line for each failure would flood standard error.
+fn save_move(change: Change) fails Unsaved {
+  _ = wal.write(bytes.encode(change)) catch _ { fail Unsaved.disk }
+  ConfirmedNote.add_record(is_to_be_confirmed: false)
 }
 
 // Waits until every change so far is on the disk, and in the note, so that it may be confirmed. If
