@@ -1,308 +1,21 @@
 // These tests run the real main on a simulated network, disk and clock.
 import concurrency_check { Timing }
-import tasks
 import server/scenarios {
   checkpoint, close, kill, power_loss, read_file_bytes, remove_file, send_sigterm, set_disk_fault,
-  start, wait, write_bytes, write_bytes_until, write_file,
+  start, wait, write_bytes, write_file,
 }
 import ./angles { Degrees }
 import ./model { Bearing, Logger, Model, Results, Step, Stop, Structures, Tilt }
+import ./scenes/helpers {
+  already_received, exchange, expect_given_out, first_piece, first_registration,
+  give_ann_the_first_piece, piece_line, receive, register_pieces, register_three_in_a_row,
+  register_with_a_mistake, registration, restart, send, shut_down,
+}
 
 with scenarios
 
-fn with_server(scenario: fn()) {
+pub fn with_server(scenario: fn()) {
   scenarios.run(main, settings: ["--listen", "127.0.0.1:8090"], scenario)
-}
-
-// Sends a request on the named connection, which stays open. Returns the reply, which is empty if
-// there's none within a second.
-fn send(connection: Str, request: Str) -> Text { exchange(connection, "{request}\n") }
-
-fn receive(connection: Str) -> Text { exchange(connection, "") }
-
-// A waiter that nobody wakes still looks up once a second, which `receive` would wait for.
-fn already_received(connection: Str) -> Text { exchange(connection, "", 1ms) }
-
-fn exchange(connection: Str, text: Str, timeout: Duration = 1s) -> Text {
-  write_bytes(connection, text, timeout).bytes().utf8_lossy().trim_end()
-}
-
-// Piece n covers the nth metre of the hole, and has one structure.
-fn registration(id: Int) -> Text { "REGISTER {(id - 1) * 1000} {id * 1000} 90 60 45/120" }
-
-fn piece_line(id: Int) -> Text {
-  "PIECE {id} {(id - 1) * 1000} {id * 1000} 90.00 60.00 45.00/120.00"
-}
-
-fn register_pieces(count: Int) {
-  for id in 1..=count { expect send("rig", registration(id)) == "OK {id}" }
-}
-
-fn shut_down(stop: Stop) {
-  match stop {
-    :sigterm => send_sigterm()
-    :kill => kill()
-    :power_loss => power_loss()
-  }
-}
-
-fn restart(stop: Stop) {
-  shut_down(stop)
-  start([])
-}
-
-// ## Registering
-
-test "pieces are numbered as they're registered, and a refused one takes no number" {
-  with_server(() => {
-    expect send("rig", "REGISTER 1000 1450 90 60 45/120") == "OK 1"
-    expect send("rig", "REGISTER 1449 2000 90 60") == "ERR overlap 1"
-    expect send("rig", "REGISTER 2000 1450 90 60") == "ERR interval"
-    expect send("rig", "REGISTER 1450 2000 90 60") == "OK 2"
-  })
-}
-
-test "words may have any spaces and tabs between them, but a pair or a number is one word" {
-  with_server(() => {
-    expect send("rig", "REGISTER\t0   100\t90 60 90/0  ") == "OK 1"
-    expect send("rig", "SHOW 001") == "PIECE 1 0 100 90.00 60.00 90.00/0.00"
-    expect send("rig", "REGISTER 100 200 90 60 45 / 120") == "ERR syntax"
-    expect send("rig", "REGISTER 100 200 90,5 60") == "ERR syntax"
-  })
-}
-
-test "the first bad argument decides a refusal, unless there are too few" {
-  with_server(() => {
-    expect send("rig", "REGISTER 5 5 400 60") == "ERR interval"
-    expect send("rig", "REGISTER 0 5 400 x") == "ERR range"
-    expect send("rig", "REGISTER 0 5 x 400") == "ERR syntax"
-    expect send("rig", "REGISTER 5 5 400") == "ERR syntax"
-    expect send("rig", "STATUS") == "STATUS queued 0 held 0 filed 0"
-  })
-}
-
-test "when several drillers register the same depths at once, only one succeeds" {
-  with_server(() => {
-    replies =
-      simulate(only: [], () => tasks.map_index(3, i => send("rig-{i}", "REGISTER {i} 9 0 60")))
-    expect replies.sorted() == ["ERR overlap 1", "ERR overlap 1", "OK 1"]
-  })
-}
-
-// ## Taking
-
-test "a logger has one piece at a time" {
-  with_server(() => {
-    register_pieces(2)
-    expect send("ann", "TAKE ann") == piece_line(1)
-    expect send("ann", "TAKE ann") == "ERR holding 1"
-    expect send("ann", "STATUS") == "STATUS queued 1 held 1 filed 0"
-  })
-}
-
-test "waiting loggers are served in the order of their arrival, however long they wait" {
-  with_server(() => {
-    for name in ["ann", "gone", "bo", "cy"] { expect send(name, "TAKE {name}") == "" }
-    close("gone")
-    wait(3h)
-
-    simulate(only: [], () => {
-      expect send("rig", "{registration(1)}\n{registration(2)}") == "OK 1\nOK 2"
-    })
-
-    expect ["ann", "bo", "cy"].map(name => receive(name)) == [piece_line(1), piece_line(2), ""]
-  })
-}
-
-test "a waiting logger gets a new or a dropped piece at once" {
-  with_server(() => {
-    for name in ["ann", "bo"] { expect exchange(name, "TAKE {name}\n", 10ms) == "" }
-    register_pieces(1)
-    expect already_received("ann") == piece_line(1)
-    close("ann")
-    wait(10ms)
-    expect already_received("bo") == piece_line(1)
-  })
-}
-
-test "a wait ends when its seconds are up, and holds back no earlier reply" {
-  with_server(() => {
-    expect send("ann", "TAKE ann 0") == "NONE"
-    expect send("ann", "STATUS\nTAKE ann 5") == "STATUS queued 0 held 0 filed 0"
-    wait(5s)
-    expect receive("ann") == "NONE"
-  })
-}
-
-test "a logger that disconnects returns its piece to the front of the queue" {
-  with_server(() => {
-    register_pieces(2)
-    expect send("ann", "TAKE ann") == piece_line(1)
-    close("ann")
-    wait(10ms)
-    expect send("bo", "TAKE bo") == piece_line(1)
-  })
-}
-
-test "a logger that's silent for an hour loses its piece to one that's waiting" {
-  with_server(() => {
-    register_pieces(1)
-    expect send("ann", "TAKE ann") == piece_line(1)
-    expect send("bo", "TAKE bo") == ""
-    wait(59m)
-    expect receive("bo") == ""
-    wait(2m)
-    expect receive("ann") == "BYE idle" and receive("bo") == piece_line(1)
-  })
-}
-
-test "a logger has 30 seconds from a line's first byte to finish it, or loses its piece" {
-  with_server(() => {
-    register_pieces(1)
-    expect send("ann", "TAKE ann") == piece_line(1)
-    expect send("bo", "TAKE bo") == ""
-    expect exchange("ann", "ACK 1 ", 28s) == ""
-    expect exchange("ann", each("", "10/2")) == ""
-    expect already_received("bo") == ""
-    wait(2s)
-    expect already_received("ann") == "BYE idle" and already_received("bo") == piece_line(1)
-  })
-}
-
-test "a line that's finished in time is carried out, however long the silence before it" {
-  with_server(() => {
-    register_pieces(1)
-    expect send("ann", "TAKE ann") == piece_line(1)
-    wait(59m)
-    expect exchange("ann", "ACK 1 10/2", 29s) == ""
-    expect send("ann", "0") == "OK 1"
-    expect send("ann", "RESULTS 1") == "FILED 1 ann 10.00/20.00"
-  })
-}
-
-test "part of a line that's sent behind a TAKE doesn't cut the wait short" {
-  with_server(() => {
-    expect exchange("ann", "TAKE ann\nACK 1 ") == ""
-    wait(5m)
-    register_pieces(1)
-    expect receive("ann") == piece_line(1)
-    expect send("ann", "10/20") == "OK 1"
-  })
-}
-
-test "a waiter that leaves with many requests unread doesn't hold up the next in line" {
-  with_server(() => {
-    expect exchange("ann", "TAKE ann\n{"STATUS\n".repeat(3_000)}") == ""
-    expect send("bo", "TAKE bo") == ""
-    close("ann")
-    register_pieces(1)
-    expect receive("bo") == piece_line(1)
-  })
-}
-
-test "a logger that leaves its replies unread for a minute loses its piece" {
-  with_server(() => {
-    expect send("rig", "REGISTER 0 450 90 60{" 45/120".repeat(100)}") == "OK 1"
-    expect send("ann", "TAKE ann").starts_with("PIECE 1 ")
-    _ = write_bytes_until("ann", "SHOW 1\n".repeat(500), 0s, _ => true)
-    wait(58s)
-    expect send("office", "RESULTS 1") == "HELD 1 ann"
-    wait(4s)
-    expect send("office", "RESULTS 1") == "QUEUED 1"
-  })
-}
-
-// ## Filing
-
-test "a logger can have the bench do its trigonometry" {
-  with_server(() => {
-    expect send("ann", "ORIENT 90 60 90/0 60/180") == "ORIENTED 180.00/30.00 0.00/0.00"
-    expect send("ann", "ORIENT 90 60") == "ORIENTED"
-    expect send("ann", "ORIENT 90") == "ERR syntax"
-    expect send("ann", "ORIENT 90 60 91/0") == "ERR range"
-  })
-}
-
-test "a piece is queued, held and then filed under its logger's name" {
-  with_server(() => {
-    expect send("rig", "REGISTER 0 450 90 60 45/120 10/0") == "OK 1"
-    expect send("rig", "RESULTS 1") == "QUEUED 1"
-    expect send("ann", "TAKE ann") == "PIECE 1 0 450 90.00 60.00 45.00/120.00 10.00/0.00"
-    expect send("rig", "RESULTS 1") == "HELD 1 ann"
-    expect send("ann", "ACK 1 360/45.5 -10/90") == "OK 1"
-    expect send("rig", "RESULTS 1") == "FILED 1 ann 0.00/45.50 350.00/90.00"
-    expect send("rig", "SHOW 1") == "PIECE 1 0 450 90.00 60.00 45.00/120.00 10.00/0.00"
-    expect send("rig", "{each("SHOW", "RESULTS", "ACK")} 2") == "ERR missing"
-  })
-}
-
-test "only the connection that has a piece can file it, and only once" {
-  with_server(() => {
-    register_pieces(2)
-    expect send("ann", "TAKE ann") == piece_line(1)
-    expect send("other ann", "TAKE ann") == piece_line(2)
-    expect send("other ann", "ACK 1 1/1") == "ERR not_held"
-    expect send("rig", "ACK 1 1/1") == "ERR not_held"
-    expect send("ann", "ACK 1 2/2") == "OK 1"
-    expect send("ann", "ACK 1 3/3") == "ERR filed"
-
-    close("ann")
-    wait(10ms)
-    expect send("rig", "RESULTS 1") == "FILED 1 ann 2.00/2.00"
-    expect send("rig", "STATUS") == "STATUS queued 0 held 1 filed 1"
-  })
-}
-
-test "a logger whose results are refused keeps its piece" {
-  with_server(() => {
-    register_pieces(1)
-    expect send("ann", "TAKE ann") == piece_line(1)
-    expect send("ann", "ACK 1") == "ERR count"
-    expect send("ann", "ACK 1 1/1 2/2") == "ERR count"
-    expect send("ann", "ACK 1 1/90.01") == "ERR range"
-    expect send("ann", "ACK 1 1/90") == "OK 1"
-  })
-}
-
-test "a piece with no structures is acknowledged with no results" {
-  with_server(() => {
-    expect send("rig", "REGISTER 0 450 90 60") == "OK 1"
-    expect send("ann", "TAKE ann\nACK 1\nRESULTS 1")
-      == "PIECE 1 0 450 90.00 60.00\nOK 1\nFILED 1 ann"
-  })
-}
-
-// ## Listing
-
-// Piece 2 was meant to end at 1900.
-fn register_with_a_mistake() {
-  expect send("rig", "REGISTER 1000 1450 90 60 90/0") == "OK 1"
-  expect send("rig", "REGISTER 1450 19000 90 60") == "OK 2"
-  expect send("rig", "REGISTER 20000 20400 90 60") == "OK 3"
-}
-
-test "LIST gives the pieces that overlap its depths, and not those that touch them" {
-  with_server(() => {
-    register_with_a_mistake()
-    expect send("rig", "LIST 1450 20000") == "LISTED 2:1450-19000"
-    expect send("rig", "LIST 1449 1451") == "LISTED 1:1000-1450 2:1450-19000"
-    expect send("rig", "LIST 19000 20000") == "LISTED"
-    expect send("rig", "LIST 5 5") == "ERR interval"
-  })
-}
-
-test "LIST gives 100 pieces at most, and says if it left any out" {
-  with_server(() => {
-    var hundred = "LISTED"
-    for id in 1..=101 {
-      expect send("rig", "REGISTER {id * 10 - 10} {id * 10} 90 60") == "OK {id}"
-      if id <= 100 { hundred.add(" {id}:{id * 10 - 10}-{id * 10}") }
-    }
-
-    expect send("rig", "LIST 0 2000") == "{hundred} MORE"
-    expect send("rig", "LIST 0 1000") == hundred
-    expect send("rig", "LIST 1000 2000") == "LISTED 101:1000-1010"
-  })
 }
 
 // ## Withdrawing
@@ -357,13 +70,6 @@ test "a piece can't be withdrawn from another connection, whatever name is given
 }
 
 // ## Correcting
-
-// Has a new logger take each of these pieces in turn.
-fn expect_given_out(ids: [Int]) {
-  for id in ids {
-    expect send("taker of {id}", "TAKE di").starts_with("PIECE {id} ")
-  }
-}
 
 test "a correction frees the mistaken depths, keeps the piece's place, and outlasts a restart" {
   with_server(() => {
@@ -456,12 +162,6 @@ test "a piece with wrong results is logged again, and both results can be read" 
 }
 
 // ## Reinstating
-
-fn register_three_in_a_row() {
-  expect send("rig", "REGISTER 1000 1450 90 60 90/0") == "OK 1"
-  expect send("rig", "REGISTER 1450 1900 90 60") == "OK 2"
-  expect send("rig", "REGISTER 1900 2300 90 60") == "OK 3"
-}
 
 test "a filed piece is reinstated with its results, and isn't given out again" {
   with_server(() => {
@@ -1574,14 +1274,6 @@ test "a shutdown doesn't wait for a client whose last line was blank" {
 }
 
 // ## Lines that aren't commands
-
-const first_registration = "REGISTER 1000 1450 90 60 90/0"
-const first_piece = "PIECE 1 1000 1450 90.00 60.00 90.00/0.00"
-
-fn give_ann_the_first_piece() {
-  expect send("rig", first_registration) == "OK 1"
-  expect send("ann", "TAKE ann") == first_piece
-}
 
 fn expect_cut_off(connection: Str, lines: Str) {
   reply = write_bytes(connection, "{lines}\n", 1s)
