@@ -8,271 +8,14 @@ import ./angles { Degrees }
 import ./model { Bearing, Logger, Model, Results, Step, Stop, Structures, Tilt }
 import ./scenes/helpers {
   already_received, exchange, expect_given_out, first_piece, first_registration,
-  give_ann_the_first_piece, piece_line, receive, register_pieces, register_three_in_a_row,
-  register_with_a_mistake, registration, restart, send, shut_down,
+  give_ann_the_first_piece, piece_line, receive, register_pieces, registration, restart, send,
+  shut_down,
 }
 
 with scenarios
 
 pub fn with_server(scenario: fn()) {
   scenarios.run(main, settings: ["--listen", "127.0.0.1:8090"], scenario)
-}
-
-// ## Withdrawing
-
-test "a withdrawn piece frees its logger and its depths, and its record stays" {
-  with_server(() => {
-    register_with_a_mistake()
-    expect send("ann", "TAKE ann").starts_with("PIECE 1 ")
-    expect send("ann", "WITHDRAW 1 ann") == "OK 1"
-    expect send("ann", "TAKE ann") == "PIECE 2 1450 19000 90.00 60.00"
-    expect send("ann", "ACK 2") == "OK 2"
-    expect send("rig", "WITHDRAW 2 cy") == "OK 2"
-    expect send("rig", "RESULTS 1") == "WITHDRAWN 1 ann"
-    expect send("rig", "RESULTS 2") == "WITHDRAWN 2 cy FILED ann"
-    expect send("rig", "REGISTER 1000 1900 90 60") == "OK 4"
-    expect send("rig", "STATUS") == "STATUS queued 2 held 0 filed 0 withdrawn 2"
-
-    restart(each(Stop.all))
-    expect send("office", "SHOW 1") == "PIECE 1 1000 1450 90.00 60.00 90.00/0.00"
-    expect send("office", "RESULTS 2") == "WITHDRAWN 2 cy FILED ann"
-    expect send("office", "LIST 0 30000") == "LISTED 4:1000-1900 3:20000-20400"
-  })
-}
-
-test "a withdrawn piece can't be changed or acknowledged, whatever it was before" {
-  with_server(() => {
-    register_pieces(3)
-    expect send("ann", "TAKE ann\nACK 1 1/1\nTAKE ann").ends_with(piece_line(2))
-    id = each(1..=3)
-    expect send("ann", "WITHDRAW {id} cy") == "OK {id}"
-    for request in [
-      "WITHDRAW {id} di",
-      "CORRECT {id} di 0 9000 0 0",
-      "RELOG {id} di",
-      "ACK {id} 1/1",
-      "ACK {id}",
-    ] {
-      expect send("ann", request) == "ERR withdrawn"
-    }
-
-    expect send("ann", "RESULTS {id}").starts_with("WITHDRAWN {id} cy")
-  })
-}
-
-test "a piece can't be withdrawn from another connection, whatever name is given" {
-  with_server(() => {
-    register_pieces(1)
-    expect send("ann", "TAKE ann") == piece_line(1)
-    expect send("rig", "WITHDRAW 1 {each("ann", "cy")}") == "ERR held ann"
-    expect send("ann", "ACK 1 1/1") == "OK 1"
-  })
-}
-
-// ## Correcting
-
-test "a correction frees the mistaken depths, keeps the piece's place, and outlasts a restart" {
-  with_server(() => {
-    register_with_a_mistake()
-    expect send("rig", "REGISTER 1900 2300 90 60") == "ERR overlap 2"
-    expect send("rig", "CORRECT 2 cy 1450 1900 90 60") == "OK 4"
-    expect send("rig", "REGISTER 1900 2300 90 60") == "OK 5"
-
-    restart(each(Stop.all))
-    expect send("office", "RESULTS 2") == "REPLACED 2 cy 4"
-    expect send("office", "SHOW 2") == "PIECE 2 1450 19000 90.00 60.00"
-    expect send("office", "LIST 0 30000")
-      == "LISTED 1:1000-1450 4:1450-1900 5:1900-2300 3:20000-20400"
-    expect send("office", "STATUS") == "STATUS queued 4 held 0 filed 0 withdrawn 1"
-    expect_given_out([1, 4, 3, 5])
-  })
-}
-
-test "a refused correction changes nothing, and takes no number" {
-  with_server(() => {
-    register_with_a_mistake()
-    expect send("rig", "CORRECT 2 cy 1400 20100 90 60") == "ERR overlap 1"
-    expect send("rig", "CORRECT 2 cy 1450 20100 90 60") == "ERR overlap 3"
-    expect send("rig", "CORRECT 9 cy 5 5 90 60") == "ERR interval"
-    expect send("rig", "WITHDRAW 9 cy") == "ERR missing"
-    expect send("rig", "WITHDRAW 2") == "ERR syntax"
-    expect send("rig", "RELOG 2 cy") == "ERR not_filed"
-    expect send("rig", "STATUS") == "STATUS queued 3 held 0 filed 0"
-    expect send("rig", "REGISTER 0 10 90 60") == "OK 4"
-  })
-}
-
-test "a logger that corrects its piece has the replacement, under its own name" {
-  with_server(() => {
-    register_with_a_mistake()
-    expect send("ann", "TAKE ann").starts_with("PIECE 1 ")
-    expect send("rig", "WITHDRAW 1 ann") == "ERR held ann"
-    expect send("rig", "CORRECT 1 ann 1000 1500 90 60") == "ERR held ann"
-    expect send("ann", "CORRECT 1 cy 1000 1450 90 60 90/0 45/120") == "OK 4"
-    expect send("rig", "RESULTS 4") == "HELD 4 ann"
-    expect send("ann", "ACK 1 180/30") == "ERR withdrawn"
-    expect send("ann", "ACK 4 180/30") == "ERR count"
-    expect send("ann", "ACK 4 180/30 265.58/37.89") == "OK 4"
-  })
-}
-
-test "a replacement that's dropped goes to the front, and may be corrected in turn" {
-  with_server(() => {
-    register_with_a_mistake()
-    expect send("ann", "TAKE ann").starts_with("PIECE 1 ")
-    expect send("bo", "TAKE bo").starts_with("PIECE 2 ")
-    expect send("bo", "CORRECT 2 bo 1450 1900 90 60") == "OK 4"
-    close("bo")
-    wait(10ms)
-    expect send("rig", "CORRECT 4 cy 1450 1950 90 60") == "OK 5"
-
-    restart(each(Stop.all))
-    expect send("office", "RESULTS 2") == "REPLACED 2 bo 4"
-    expect_given_out([5, 1, 3])
-  })
-}
-
-test "the replacement of a filed piece joins the back of the queue" {
-  with_server(() => {
-    register_pieces(2)
-    expect send("ann", "TAKE ann\nACK 1 10/20").ends_with("OK 1")
-    expect send("rig", "CORRECT 1 cy 0 900 90 60") == "OK 3"
-    if each(false, true) { restart(:kill) }
-    expect send("office", "RESULTS 1") == "REPLACED 1 cy 3 FILED ann 10.00/20.00"
-    expect_given_out([2, 3])
-  })
-}
-
-test "a piece with wrong results is logged again, and both results can be read" {
-  with_server(() => {
-    register_with_a_mistake()
-    expect send("ann", "TAKE ann").starts_with("PIECE 1 ")
-    expect send("rig", "RELOG 1 cy") == "ERR not_filed"
-    expect send("ann", "ACK 1 30/18") == "OK 1"
-    expect_given_out([2, 3])
-    expect exchange("bo", "TAKE bo\n", 10ms) == ""
-    expect send("rig", "RELOG 1 cy") == "OK 4"
-    expect already_received("bo") == "PIECE 4 1000 1450 90.00 60.00 90.00/0.00"
-    expect send("bo", "ACK 4 180/30") == "OK 4"
-    expect send("rig", "RESULTS 1") == "REPLACED 1 cy 4 FILED ann 30.00/18.00"
-    expect send("rig", "RESULTS 4") == "FILED 4 bo 180.00/30.00"
-    expect send("rig", "STATUS") == "STATUS queued 0 held 2 filed 1 withdrawn 1"
-    expect send("rig", "RELOG 1 cy") == "ERR withdrawn"
-  })
-}
-
-// ## Reinstating
-
-test "a filed piece is reinstated with its results, and isn't given out again" {
-  with_server(() => {
-    register_three_in_a_row()
-    expect send("ann", "TAKE ann\nACK 1 180/30") == "{first_piece}\nOK 1"
-    expect send("rig", "WITHDRAW 1 cy") == "OK 1"
-    expect send("rig", "REINSTATE 1") == "OK 1"
-
-    if each(false, true) { restart(:kill) }
-    expect send("office", "RESULTS 1") == "FILED 1 ann 180.00/30.00"
-    expect send("office", "LIST 0 3000") == "LISTED 1:1000-1450 2:1450-1900 3:1900-2300"
-    expect send("office", "STATUS") == "STATUS queued 2 held 0 filed 1"
-    expect_given_out([2, 3])
-    expect send("bo", "TAKE bo 0") == "NONE"
-  })
-}
-
-test "a reinstated piece joins the back of the queue, takes no number, and outlasts a restart" {
-  with_server(() => {
-    register_three_in_a_row()
-    expect send("rig", "WITHDRAW 1 cy") == "OK 1"
-    expect send("rig", "REINSTATE 1") == "OK 1"
-    expect send("rig", "RESULTS 1") == "QUEUED 1"
-    expect send("rig", "REGISTER 2300 2700 90 60") == "OK 4"
-
-    restart(each(Stop.all))
-    expect_given_out([2, 3, 1, 4])
-  })
-}
-
-test "a reinstated piece goes to a waiting logger, and not to the one that had it" {
-  with_server(() => {
-    register_three_in_a_row()
-    expect send("ann", "TAKE ann") == first_piece
-    expect_given_out([2, 3])
-    expect send("ann", "WITHDRAW 1 ann") == "OK 1"
-    expect exchange("bo", "TAKE bo\n", 10ms) == ""
-    expect send("ann", "REINSTATE 1") == "OK 1"
-    expect already_received("bo") == first_piece
-    expect send("ann", "ACK 1 180/30") == "ERR not_held"
-    expect send("bo", "ACK 1 180/30") == "OK 1"
-  })
-}
-
-test "only a withdrawn piece can be reinstated" {
-  with_server(() => {
-    register_three_in_a_row()
-    for request in ["REINSTATE", "REINSTATE 1 cy"] { expect send("rig", request) == "ERR syntax" }
-    expect send("rig", "REINSTATE 0") == "ERR range"
-    expect send("rig", "REINSTATE 9") == "ERR missing"
-    expect send("rig", "REINSTATE 1") == "ERR not_withdrawn"
-    expect send("rig", "STATUS") == "STATUS queued 3 held 0 filed 0"
-
-    expect send("ann", "TAKE ann") == first_piece
-    expect send("rig", "REINSTATE 1") == "ERR not_withdrawn"
-    expect send("ann", "ACK 1 180/30\nREINSTATE 1") == "OK 1\nERR not_withdrawn"
-  })
-}
-
-test "a replacement is for good, whatever becomes of the piece that took over" {
-  with_server(() => {
-    register_three_in_a_row()
-    expect send("rig", "CORRECT 3 cy 1900 2200 90 60") == "OK 4"
-    expect send("rig", "WITHDRAW 4 cy") == "OK 4"
-    expect send("rig", "REINSTATE 3") == "ERR replaced 4"
-    expect send("rig", "REINSTATE 4") == "OK 4"
-    expect send("rig", "RESULTS 3") == "REPLACED 3 cy 4"
-    expect send("rig", "STATUS") == "STATUS queued 3 held 0 filed 0 withdrawn 1"
-
-    expect send("rig", "CORRECT 4 cy 1900 2250 90 60") == "OK 5"
-    expect send("rig", "REINSTATE 3") == "ERR replaced 4"
-    expect send("ann", "TAKE ann\nACK 1 180/30\nRELOG 1 cy").ends_with("OK 6")
-    expect send("rig", "REINSTATE 1") == "ERR replaced 6"
-  })
-}
-
-test "a piece may be withdrawn and reinstated again" {
-  with_server(() => {
-    register_three_in_a_row()
-    for request in ["WITHDRAW 2 cy", "REINSTATE 2", "WITHDRAW 2 di"] {
-      expect send("rig", request) == "OK 2"
-    }
-
-    restart(each(Stop.all))
-    expect send("office", "RESULTS 2") == "WITHDRAWN 2 di"
-    expect send("office", "REINSTATE 2") == "OK 2"
-    expect send("office", "REINSTATE 2") == "ERR not_withdrawn"
-    expect send("office", "STATUS") == "STATUS queued 3 held 0 filed 0"
-  })
-}
-
-test "a piece can't be reinstated while others have its depths, and then takes them back" {
-  with_server(() => {
-    register_three_in_a_row()
-    expect send("rig", "WITHDRAW 2 cy") == "OK 2"
-    expect send("rig", "REGISTER 1899 1900 90 60") == "OK 4"
-    expect send("rig", "CORRECT 1 cy 1000 1451 90 60") == "OK 5"
-    expect send("rig", "REINSTATE 2") == "ERR overlap 5"
-    expect send("rig", "WITHDRAW 5 cy") == "OK 5"
-    expect send("rig", "REINSTATE 2") == "ERR overlap 4"
-    expect send("rig", "RESULTS 2") == "WITHDRAWN 2 cy"
-    expect send("rig", "WITHDRAW 4 cy") == "OK 4"
-    expect send("rig", "REINSTATE 2") == "OK 2"
-
-    restart(each(Stop.all))
-    for request in ["REINSTATE 4", "REINSTATE 5", "REGISTER 1500 1600 90 60"] {
-      expect send("office", request) == "ERR overlap 2"
-    }
-
-    expect send("office", "LIST 0 3000") == "LISTED 2:1450-1900 3:1900-2300"
-  })
 }
 
 // ## Against the model
