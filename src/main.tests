@@ -1,346 +1,21 @@
 // These tests run the real main on a simulated network, disk and clock.
-import concurrency_check { Timing }
 import server/scenarios {
   checkpoint, close, kill, power_loss, read_file_bytes, remove_file, send_sigterm, set_disk_fault,
   start, wait, write_bytes, write_file,
 }
 import ./angles { Degrees }
-import ./model { Bearing, Logger, Model, Results, Step, Stop, Structures, Tilt }
+import ./model { Model, Step, Stop, Tilt }
 import ./scenes/helpers {
   already_received, exchange, expect_given_out, first_piece, first_registration,
   give_ann_the_first_piece, piece_line, receive, register_pieces, registration, restart, send,
   shut_down,
 }
+import ./scenes/playing { Event, Small, hang_up, play, play_shift }
 
 with scenarios
 
 pub fn with_server(scenario: fn()) {
   scenarios.run(main, settings: ["--listen", "127.0.0.1:8090"], scenario)
-}
-
-// ## Against the model
-
-// Takes one of the model's steps on the real server, and returns the reply.
-fn play(step: Step) -> Text {
-  match step {
-    :register(start, end, structures) => send("rig", "REGISTER {values(start, end, structures)}")
-    :take_next(logger) => send(logger.name, "TAKE {logger.name} 0")
-    :wait_in_line(logger) => send(logger.name, "TAKE {logger.name}")
-    :acknowledge(logger, id, results) => {
-      angles = results.map(((strike, dip)) => " {strike}/{dip}")
-      send(logger.name, "ACK {id}{angles.join("")}")
-    }
-    :withdraw(logger, id) => send(logger.name, "WITHDRAW {id} for-{logger.name}")
-    :reinstate(logger, id) => send(logger.name, "REINSTATE {id}")
-    :correct(logger, id, start, end, structures) =>
-      send(logger.name, "CORRECT {id} for-{logger.name} {values(start, end, structures)}")
-    :relog(logger, id) => send(logger.name, "RELOG {id} for-{logger.name}")
-    :disconnect(logger) => {
-      hang_up(logger.name)
-      ""
-    }
-    :press_enter(logger) => send(logger.name, "")
-    :mistype(logger) => mistype(logger.name)
-    :show(id) => send("office", "SHOW {id}")
-    :results(id) => send("office", "RESULTS {id}")
-    :list(from, to) => send("office", "LIST {from} {to}")
-    :status => send("office", "STATUS")
-    :fill_disk => {
-      set_disk_fault(:full, optional: true)
-      ""
-    }
-    :free_disk => {
-      set_disk_fault(:ok)
-      wait(5s)  // The log goes on refusing records for a moment.
-      ""
-    }
-    :restart(stop) => {
-      shut_down(stop)
-      set_disk_fault(:ok)
-      start([])
-      for name in ["rig", "office", "ann", "bo", "cy", "di"] { hang_up(name) }
-      ""
-    }
-  }
-}
-
-fn values(start: Int, end: Int, structures: Structures) -> Text {
-  angles = structures.map(((alpha, beta)) => " {alpha}/{beta}")
-  "{start} {end} 90 60{angles.join("")}"
-}
-
-fn mistype(connection: Str) -> Text {
-  reply = write_bytes(connection, "take {connection}\n", 1s)
-  text = reply.bytes().utf8_lossy().trim_end()
-  if not reply.is_closed() { return text }
-  close(connection)
-  "{text}, and closed"
-}
-
-fn hang_up(connection: Str) {
-  _ = send(connection, "STATUS")  // A connection has to be open before it can be closed.
-  close(connection)
-  wait(100ms)
-}
-
-// Takes the step on both, and compares its reply, what each logger is then sent, and the counts.
-fn compare(edit model: Model, step: Step) {
-  // A request that's sent during a wait isn't read until the wait ends.
-  if step is :take_next(logger)
-      | :wait_in_line(logger)
-      | :acknowledge(logger, _, _)
-      | :withdraw(logger, _)
-      | :reinstate(logger, _)
-      | :correct(logger, _, _, _, _)
-      | :relog(logger, _) {
-    if model.line.has(logger.name) { return }
-  }
-
-  expect play(step) == model.reply_to(step)
-  sent = model.serve_line()
-  for logger in Logger.all {
-    expect already_received(logger.name) == (sent.get(logger.name) else "")
-  }
-
-  expect play(:status) == model.reply_to(:status)
-}
-
-// Compares every piece, and then the whole of the queue's order, after a restart.
-fn compare_what_lasts(edit model: Model, stop: Stop) {
-  compare(edit model, :restart(stop))
-  for id in 1..=model.cores.size {
-    for step in [Step.show(id), :results(id)] { expect play(step) == model.reply_to(step) }
-  }
-
-  expect play(:list(0, 200)) == model.reply_to(:list(0, 200))
-  for place, id in model.queue {
-    expect send("place {place}", "TAKE ann 0").starts_with("PIECE {id} ")
-  }
-}
-
-// The numbers are small, so that steps often name the same depths and pieces.
-type Small = Int where 0 <= it <= 6
-
-// Anything that a client might try. Much of it is refused.
-type Attempt =
-  | register(start: Small, end: Small, Structures)
-  | take_next(Logger)
-  | wait_in_line(Logger)
-  | acknowledge(Logger, piece: Small, Results)
-  | withdraw(Logger, piece: Small)
-  | reinstate(Logger, piece: Small)
-  | correct(Logger, piece: Small, start: Small, end: Small, Structures)
-  | relog(Logger, piece: Small)
-  | disconnect(Logger)
-  | press_enter(Logger)
-  | mistype(Logger)
-  | show(piece: Small)
-  | results(piece: Small)
-  | list(from: Small, to: Small)
-  | fill_disk
-  | free_disk
-  | restart(Stop)
-
-fn step_of(attempt: Attempt) -> Step {
-  match attempt {
-    :register(start, end, structures) => :register(start, end, structures)
-    :take_next(logger) => :take_next(logger)
-    :wait_in_line(logger) => :wait_in_line(logger)
-    :acknowledge(logger, id, results) => :acknowledge(logger, id, results)
-    :withdraw(logger, id) => :withdraw(logger, id)
-    :reinstate(logger, id) => :reinstate(logger, id)
-    :correct(logger, id, start, end, structures) => :correct(logger, id, start, end, structures)
-    :relog(logger, id) => :relog(logger, id)
-    :disconnect(logger) => :disconnect(logger)
-    :press_enter(logger) => :press_enter(logger)
-    :mistype(logger) => :mistype(logger)
-    :show(id) => :show(id)
-    :results(id) => :results(id)
-    :list(from, to) => :list(from, to)
-    :fill_disk => :fill_disk
-    :free_disk => :free_disk
-    :restart(stop) => :restart(stop)
-  }
-}
-
-test "the server replies as the model does" (attempts: List<Attempt>, stop: Stop) {
-  with_server(() => {
-    var model = Model {}
-    head_start: List<Step> = [
-      :register(0, 1, []),
-      :register(3, 4, [(45, 120)]),
-      :take_next(:ann),
-      :take_next(:bo),
-    ]
-    for step in head_start + attempts.map(step_of) { compare(edit model, step) }
-    compare_what_lasts(edit model, stop)
-  })
-}
-
-// What happens on an ordinary shift. Little of it is refused, so the queue goes through more.
-type Event =
-  | drill(Structures)
-  | ask(Logger)
-  | finish(Logger, Bearing)
-  | leave(Logger)
-  | fumble(Logger)
-  | amend(Logger, Amendment, pick: Small)
-  | think_again(Logger, pick: Small)
-  | fill_disk
-  | free_disk
-  | restart(Stop)
-
-type Amendment = withdraw | correct | relog
-
-// The logger amends its own piece, or picks one of those that nobody has.
-fn amendment_step(logger: Logger, amendment: Amendment, pick: Small, model: Model) -> Step? {
-  others = model.queue + model.filed.keys().filter(id => not model.withdrawn.has(id))
-  choices = if model.held.get(logger.name) is some(own) { [own] + others } else { others }
-  if choices.is_empty() { return none }
-
-  id = choices[pick % choices.size]
-  core = model.cores[id - 1]
-  match amendment {
-    :withdraw => :withdraw(logger, id)
-    :correct => :correct(logger, id, core.start, core.end, [(pick, 10)])
-    :relog => :relog(logger, id)
-  }
-}
-
-fn steps_of(event: Event, model: Model) -> List<Step> {
-  match event {
-    :drill(structures) => [:register(model.cores.size, model.cores.size + 1, structures)]
-    :ask(logger) => [:wait_in_line(logger)]
-    :finish(logger, strike) => {
-      id = model.held.get(logger.name) else return [:wait_in_line(logger)]
-      results = model.cores[id - 1].structures.map(((alpha, _)) => (strike, alpha))
-      [:acknowledge(logger, id, results), :wait_in_line(logger)]
-    }
-    :leave(logger) => [:disconnect(logger), :wait_in_line(logger)]
-    :fumble(logger) => [:press_enter(logger), :mistype(logger)]
-    :amend(logger, amendment, pick) => if amendment_step(logger, amendment, pick, model)
-        is some(step) {
-      [step]
-    } else {
-      []
-    }
-    :think_again(logger, pick) => {
-      ids = model.withdrawn.keys()
-      if ids.is_empty() { [] } else { [:reinstate(logger, ids[pick % ids.size])] }
-    }
-    :fill_disk => [:fill_disk]
-    :free_disk => [:free_disk]
-    :restart(stop) => [Step.restart(stop)] + Logger.all.map(logger => Step.wait_in_line(logger))
-  }
-}
-
-fn play_shift(edit model: Model, events: [Event]) {
-  for event in events {
-    for step in steps_of(event, model) { compare(edit model, step) }
-  }
-}
-
-test "through a shift, the server gives out and keeps what the model does" (
-  events: List<Event>,
-  stop: Stop,
-) {
-  with_server(() => {
-    var model = Model {}
-    head_start =
-      Logger.all.map(logger => Event.ask(logger)) + [Event.drill([(45, 120)]), :drill([])]
-    play_shift(edit model, head_start + events)
-    compare_what_lasts(edit model, stop)
-  })
-}
-
-test "a full disk delays the saving of dropped pieces' places, and loses none of them" (
-  leavers: List<Logger>,
-  later: List<Event>,
-  stop: Stop,
-) {
-  with_server(() => {
-    var model = Model {}
-    head_start = List.filled(5, Event.drill([])) + Logger.all.map(logger => Event.ask(logger))
-    outage = [Event.fill_disk] + leavers.map(logger => Event.leave(logger)) + [:free_disk]
-    play_shift(edit model, head_start + outage + later)
-    compare_what_lasts(edit model, stop)
-  })
-}
-
-test "pieces that were filed, dropped, held or queued come back as the model says" (
-  between: List<Event>,
-  order: List<Small>,
-  stop: Stop,
-) {
-  with_server(() => {
-    var model = Model {}
-    play_shift(edit model, List.filled(6, Event.drill([(45, 120)])))
-    play_shift(edit model, [:ask(:ann), :ask(:bo), :ask(:cy), :finish(:ann, 10), :leave(:cy)])
-    compare(edit model, :disconnect(:bo))
-    for id in [1, 2, 4, 5] { compare(edit model, :withdraw(:ann, id)) }
-
-    play_shift(edit model, between + order.map(pick => Event.think_again(:di, pick)))
-    compare_what_lasts(edit model, stop)
-  })
-}
-
-// Runs the scripts at the same time, and expects replies that the model gives in some order.
-fn expect_turns(head_start: [Step], scripts: [List<Step>]) {
-  with_server(() => {
-    var model = Model {}
-    for step in head_start { expect play(step) == model.reply_to(step) }
-
-    timing = Timing { gaps: [0s, 1ms, 100ms] }
-    calls = simulate(only: [], () => tasks.map(scripts, script => {
-      script.map(step => concurrency_check.call(step, timing, request => play(request)))
-    }))
-
-    violation = concurrency_check.find_violation(
-      model,
-      concurrency_check.merge(calls),
-      (edit state, call) => call.result == state.reply_to(call.request),
-    )
-    expect violation is none
-  })
-}
-
-test "loggers that work at the same time get distinct pieces, as if they had taken turns" {
-  scripts: List<List<Step>> = [
-    [:register(1, 2, []), :register(2, 3, []), :results(1), :results(2)],
-    [:take_next(:ann), :acknowledge(:ann, 1, []), :take_next(:ann), :acknowledge(:ann, 2, [])],
-    [:take_next(:bo), :disconnect(:bo), :take_next(:bo), :acknowledge(:bo, 1, [])],
-    [:take_next(:cy), :acknowledge(:cy, 2, []), :disconnect(:cy), :take_next(:cy)],
-    [:mistype(:di), :take_next(:di), :mistype(:di), :acknowledge(:di, 1, [])],
-  ]
-
-  expect_turns([:register(0, 1, [])], scripts)
-}
-
-test "corrections that race with loggers and each other act as if they had taken turns" {
-  scripts: List<List<Step>> = [
-    [:take_next(:ann), :correct(:ann, 1, 0, 2, []), :acknowledge(:ann, 3, []), :disconnect(:ann)],
-    [:take_next(:bo), :acknowledge(:bo, 2, []), :acknowledge(:bo, 1, []), :take_next(:bo)],
-    [:correct(:cy, 1, 0, 3, []), :relog(:cy, 2), :withdraw(:cy, 3)],
-    [:correct(:di, 2, 2, 5, []), :withdraw(:di, 1), :relog(:di, 1)],
-    [:list(0, 9), :results(1), :list(0, 9), :status],
-  ]
-
-  expect_turns([:register(0, 1, []), :register(4, 5, [])], scripts)
-}
-
-test "reinstatements that race for a piece and its depths act as if they had taken turns" {
-  scripts: List<List<Step>> = [
-    [:reinstate(:ann, 1), :take_next(:ann), :withdraw(:ann, 1), :reinstate(:ann, 2)],
-    [:reinstate(:bo, 1), :take_next(:bo), :acknowledge(:bo, 1, []), :take_next(:bo)],
-    [:reinstate(:cy, 2), :withdraw(:cy, 2), :correct(:cy, 1, 0, 1, [])],
-    [:register(0, 1, []), :list(0, 9), :results(1), :status],
-  ]
-
-  // Pieces 1 and 2 overlap, so at most one of them can come back.
-  expect_turns(
-    [:register(0, 2, []), :withdraw(:di, 1), :register(1, 3, []), :withdraw(:di, 2)],
-    scripts,
-  )
 }
 
 // ## Restarts and a bad disk
