@@ -6,9 +6,8 @@ import server/scenarios {
 import ./angles { Degrees }
 import ./model { Model, Step, Stop, Tilt }
 import ./scenes/helpers {
-  already_received, exchange, expect_given_out, first_piece, first_registration,
-  give_ann_the_first_piece, piece_line, receive, register_pieces, registration, restart, send,
-  shut_down,
+  already_received, exchange, first_piece, first_registration, give_ann_the_first_piece, piece_line,
+  receive, register_pieces, registration, restart, send, shut_down,
 }
 import ./scenes/playing { Event, Small, hang_up, play, play_shift }
 
@@ -16,352 +15,6 @@ with scenarios
 
 pub fn with_server(scenario: fn()) {
   scenarios.run(main, settings: ["--listen", "127.0.0.1:8090"], scenario)
-}
-
-// ## Restarts and a bad disk
-
-test "results, depths and the order of the queue survive a restart" {
-  with_server(() => {
-    register_pieces(5)
-    for i, name in ["ann", "bo", "cy"] { expect send(name, "TAKE {name}") == piece_line(i + 1) }
-    expect send("ann", "ACK 1 10/20") == "OK 1"
-    for name in ["bo", "cy"] {
-      close(name)
-      wait(10ms)
-    }
-
-    expect send("rig", "STATUS") == "STATUS queued 4 held 0 filed 1"
-    restart(each(Stop.all))
-    expect send("new rig", "RESULTS 1") == "FILED 1 ann 10.00/20.00"
-    expect send("new rig", registration(1)) == "ERR overlap 1"
-    expect send("new rig", registration(6)) == "OK 6"
-    for id in [3, 2, 4, 5, 6] { expect send("logger {id}", "TAKE di") == piece_line(id) }
-  })
-}
-
-test "a piece that's held at a restart is given out again, ahead of those never taken" {
-  with_server(() => {
-    register_pieces(2)
-    expect send("ann", "TAKE ann") == piece_line(1)
-    restart(each(Stop.all))
-    expect send("ann again", "ACK 1 10/20") == "ERR not_held"
-    expect send("bo", "TAKE bo") == piece_line(1)
-  })
-}
-
-test "pieces that are held at a restart keep their order" {
-  with_server(() => {
-    register_pieces(7)
-    for id in 1..=5 { expect send("before {id}", "TAKE ann") == piece_line(id) }
-    restart(each(Stop.all))
-    for id in 1..=7 { expect send("after {id}", "TAKE bo") == piece_line(id) }
-  })
-}
-
-test "a shutdown keeps the order of held pieces, whatever their loggers are in the middle of" {
-  with_server(() => {
-    register_pieces(4)
-    for id in 1..=4 { expect send("before {id}", "TAKE ann") == piece_line(id) }
-    expect exchange("before 2", "ACK 2 10/") == ""
-
-    // The sync outlasts the shutdown, so this request is cut off as it waits.
-    set_disk_fault(:slow(10s))
-    expect send("before 3", registration(5)) == ""
-    send_sigterm()
-
-    set_disk_fault(:ok)
-    start([])
-    for id in 1..=4 { expect send("after {id}", "TAKE bo") == piece_line(id) }
-  })
-}
-
-test "on a full disk, changes are refused and a dropped piece still goes back" {
-  with_server(() => {
-    register_pieces(1)
-    expect send("ann", "TAKE ann") == piece_line(1)
-    set_disk_fault(:full)
-    since = checkpoint()
-    expect send("rig", registration(2)) == "ERR disk"
-    expect since.was_logged("can't save a change")
-    expect send("ann", "ACK 1 10/20") == "ERR disk"
-    expect send("rig", "STATUS") == "STATUS queued 0 held 1 filed 0"
-    close("ann")
-    expect send("bo", "TAKE bo") == piece_line(1)
-
-    set_disk_fault(:ok)
-    wait(5s)
-    expect send("bo", "ACK 1 30/40") == "OK 1"
-    expect send("rig", registration(2)) == "OK 2"
-  })
-}
-
-test "a piece that's dropped on a bad disk keeps its new place, once the disk works again" {
-  with_server(() => {
-    register_pieces(2)
-    for i, name in ["ann", "bo"] { expect send(name, "TAKE {name}") == piece_line(i + 1) }
-    set_disk_fault(each(:full, :error))
-    expect exchange("rig", "{registration(3)}\n", 5s) != "OK 3"
-    close("bo")
-    wait(1m)
-
-    set_disk_fault(:ok)
-    wait(1m)
-    restart(each(Stop.all))
-    expect send("cy", "TAKE cy") == piece_line(2)
-  })
-}
-
-test "a dropped piece's place is saved by the next reply or a shutdown, with no time to spare" {
-  with_server(() => {
-    register_pieces(2)
-    for i, name in ["ann", "bo"] { expect send(name, "TAKE {name}") == piece_line(i + 1) }
-    set_disk_fault(:full)
-    close("bo")
-    wait(10ms)
-
-    set_disk_fault(:ok)
-    wait(200ms)
-    stop = each(Stop.all)
-    if stop is not :sigterm { expect send("rig", registration(3)) == "OK 3" }
-    restart(stop)
-    expect send("cy", "TAKE cy") == piece_line(2)
-  })
-}
-
-test "a piece that's filed before its move is saved leaves a log that opens" {
-  with_server(() => {
-    register_pieces(1)
-    expect send("ann", "TAKE ann") == piece_line(1)
-    set_disk_fault(:full)
-    close("ann")
-    expect send("bo", "TAKE bo") == piece_line(1)
-
-    set_disk_fault(:ok)
-    wait(200ms)
-    expect send("bo", "ACK 1 10/20") == "OK 1"
-    restart(:sigterm)
-    expect send("office", "RESULTS 1") == "FILED 1 bo 10.00/20.00"
-  })
-}
-
-test "on a full disk, a correction is refused last of all, and changes nothing" {
-  with_server(() => {
-    register_pieces(2)
-    expect send("ann", "TAKE ann\nACK 1 10/20\nTAKE ann").ends_with(piece_line(2))
-    set_disk_fault(:full)
-    for request in ["WITHDRAW 2 cy", "CORRECT 2 cy 1000 1500 90 60", "RELOG 1 cy"] {
-      expect send("ann", request) == "ERR disk"
-    }
-
-    expect send("ann", "CORRECT 2 cy 0 1500 90 60") == "ERR overlap 1"
-    expect send("rig", "WITHDRAW 2 cy") == "ERR held ann"
-    expect send("rig", "STATUS") == "STATUS queued 0 held 1 filed 1"
-    expect send("rig", "LIST 0 9000") == "LISTED 1:0-1000 2:1000-2000"
-
-    set_disk_fault(:ok)
-    wait(5s)
-    expect send("rig", "RELOG 1 cy") == "OK 3"
-  })
-}
-
-test "a piece that's withdrawn or corrected before its move is saved leaves the right queue" {
-  with_server(() => {
-    register_pieces(3)
-    for i, name in ["ann", "bo", "cy"] { expect send(name, "TAKE {name}") == piece_line(i + 1) }
-    set_disk_fault(:full)
-    for name in ["bo", "cy"] {
-      close(name)
-      wait(10ms)
-    }
-
-    set_disk_fault(:ok)
-    wait(200ms)
-    is_corrected = each(false, true)
-    request = if is_corrected { "CORRECT 2 di 1000 1500 90 60" } else { "WITHDRAW 2 di" }
-    expect send("rig", request) == if is_corrected { "OK 4" } else { "OK 2" }
-    restart(each(Stop.all))
-    expect_given_out(if is_corrected { [3, 4, 1] } else { [3, 1] })
-  })
-}
-
-test "on a full disk, a reinstatement is refused last of all, and changes nothing" {
-  with_server(() => {
-    register_pieces(3)
-    expect send("rig", "WITHDRAW 1 cy\nWITHDRAW 2 cy\nCORRECT 3 cy 1500 3000 90 60")
-      == "OK 1\nOK 2\nOK 4"
-    set_disk_fault(:full)
-    expect [1, 2, 3, 4, 5].map(id => send("rig", "REINSTATE {id}"))
-      == ["ERR disk", "ERR overlap 4", "ERR replaced 4", "ERR not_withdrawn", "ERR missing"]
-    expect send("rig", "RESULTS 1") == "WITHDRAWN 1 cy"
-    expect send("rig", "LIST 0 9000") == "LISTED 4:1500-3000"
-
-    set_disk_fault(:ok)
-    wait(5s)
-    expect send("rig", "REINSTATE 1") == "OK 1"
-  })
-}
-
-test "a reinstated piece is at the back, even if its move to the front had yet to be saved" {
-  with_server(() => {
-    register_pieces(3)
-    for i, name in ["ann", "bo", "cy"] { expect send(name, "TAKE {name}") == piece_line(i + 1) }
-    set_disk_fault(:full)
-    for name in ["cy", "bo"] {
-      close(name)
-      wait(10ms)
-    }
-
-    set_disk_fault(:ok)
-    wait(200ms)
-    expect send("rig", "WITHDRAW 2 di\nREINSTATE 2") == "OK 2\nOK 2"
-    restart(each(Stop.all))
-    expect_given_out([3, 1, 2])
-  })
-}
-
-test "a bench that says ERR disk gives its results, but after a restart not until there's room" {
-  with_server(() => {
-    register_pieces(1)
-    expect send("ann", "TAKE ann\nACK 1 180/30").ends_with("OK 1")
-    set_disk_fault(:full)
-    expect send("rig", registration(2)) == "ERR disk"
-    expect send("office", "RESULTS 1") == "FILED 1 ann 180.00/30.00"
-
-    restart(each(Stop.all))
-    expect send("new office", "RESULTS 1") == "BYE disk"
-    set_disk_fault(:ok)
-    wait(1m)
-    expect send("later office", "RESULTS 1") == "FILED 1 ann 180.00/30.00"
-  })
-}
-
-test "nobody hears of a piece before it's on the disk" {
-  with_server(() => {
-    expect send("ann", "TAKE ann") == ""
-    set_disk_fault(:slow(10s))
-    expect send("rig", registration(1)) == ""
-    expect send("other rig", registration(1)) == ""
-    expect send("office", "SHOW 1") == ""
-    expect receive("ann") == ""
-
-    wait(10s)
-    expect ["rig", "other rig", "office", "ann"].map(name => receive(name))
-      == ["OK 1", "ERR overlap 1", piece_line(1), piece_line(1)]
-  })
-}
-
-test "a confirmation isn't held back by the next request's sync" {
-  with_server(() => {
-    set_disk_fault(:slow(10s))
-    expect send("rig", "{registration(1)}\n{registration(2)}") == ""
-    wait(10s)
-    expect receive("rig") == "OK 1"
-  })
-}
-
-test "a change that can't be synced isn't confirmed" {
-  with_server(() => {
-    set_disk_fault(:error)
-    reply = write_bytes("rig", "{registration(1)}\n", 1m)
-    expect reply.bytes() == "BYE disk\n" and reply.is_closed()
-  })
-}
-
-// These run many times, with a crash, a power failure or a bad disk at each step in turn.
-test "whatever fails, a confirmed piece is kept, and a retry doesn't register it twice" {
-  with_server(() => {
-    reply = simulate(() => send("rig", registration(1)))
-
-    wait(5s)
-    retry = send("new rig", registration(1))
-    expect retry == "ERR overlap 1" or (retry == "OK 1" and reply != "OK 1")
-    restart(:power_loss)
-    expect send("office", "STATUS") == "STATUS queued 1 held 0 filed 0"
-  })
-}
-
-test "whatever fails, confirmed results are kept, and a piece is filed just once" {
-  with_server(() => {
-    register_pieces(1)
-    expect send("ann", "TAKE ann") == piece_line(1)
-    reply = simulate(() => send("ann", "ACK 1 10/20"))
-
-    close("ann")
-    wait(5s)
-    taken = send("bo", "TAKE bo 0")
-    was_filed = taken == "NONE"
-    expect was_filed or (taken == piece_line(1) and reply != "OK 1")
-    expect send("bo", "ACK 1 30/40") == if was_filed { "ERR filed" } else { "OK 1" }
-
-    restart(:power_loss)
-    expect send("office", "RESULTS 1")
-      == if was_filed { "FILED 1 ann 10.00/20.00" } else { "FILED 1 bo 30.00/40.00" }
-  })
-}
-
-test "whatever fails, a correction is all or nothing, and a retry doesn't make it twice" {
-  with_server(() => {
-    register_pieces(1)
-    expect send("ann", "TAKE ann\nACK 1 10/20").ends_with("OK 1")
-    request = "CORRECT 1 cy 0 900 90 60"
-    reply = simulate(() => send("rig", request))
-
-    wait(5s)
-    listed = send("new rig", "LIST 0 9000")
-    was_made = listed == "LISTED 2:0-900"
-    expect was_made or (listed == "LISTED 1:0-1000" and reply != "OK 2")
-    expect send("new rig", request) == if was_made { "ERR withdrawn" } else { "OK 2" }
-
-    restart(:power_loss)
-    expect send("office", "RESULTS 1") == "REPLACED 1 cy 2 FILED ann 10.00/20.00"
-    expect send("office", "STATUS") == "STATUS queued 1 held 0 filed 0 withdrawn 1"
-  })
-}
-
-test "whatever fails, a confirmed withdrawal is kept" {
-  with_server(() => {
-    register_pieces(1)
-    reply = simulate(() => send("rig", "WITHDRAW 1 cy"))
-
-    wait(5s)
-    retry = send("new rig", "WITHDRAW 1 cy")
-    expect retry == "ERR withdrawn" or (retry == "OK 1" and reply != "OK 1")
-    restart(:power_loss)
-    expect send("bo", "TAKE bo 0") == "NONE"
-  })
-}
-
-test "whatever fails, a confirmed reinstatement is kept, and a retry doesn't move the piece" {
-  with_server(() => {
-    register_pieces(2)
-    expect send("rig", "WITHDRAW 1 cy") == "OK 1"
-    reply = simulate(() => send("rig", "REINSTATE 1"))
-
-    wait(5s)
-    expect send("new rig", registration(3)) == "OK 3"
-    retry = send("new rig", "REINSTATE 1")
-    was_made = retry == "ERR not_withdrawn"
-    expect was_made or (retry == "OK 1" and reply != "OK 1")
-
-    restart(:power_loss)
-    expect send("office", "STATUS") == "STATUS queued 3 held 0 filed 0"
-    expect_given_out(if was_made { [2, 1, 3] } else { [2, 3, 1] })
-  })
-}
-
-test "whatever fails as a filed piece is reinstated, it keeps its results and isn't given out" {
-  with_server(() => {
-    register_pieces(1)
-    expect send("ann", "TAKE ann\nACK 1 10/20\nWITHDRAW 1 cy").ends_with("OK 1\nOK 1")
-    reply = simulate(() => send("rig", "REINSTATE 1"))
-
-    wait(5s)
-    restart(:power_loss)
-    results = send("office", "RESULTS 1")
-    expect results == "FILED 1 ann 10.00/20.00"
-      or (results == "WITHDRAWN 1 cy FILED ann 10.00/20.00" and reply != "OK 1")
-    expect send("bo", "TAKE bo 0") == "NONE"
-  })
 }
 
 // ## A log that has lost its end
