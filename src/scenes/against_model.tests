@@ -2,7 +2,7 @@
 import server/scenarios
 import ../main { with_server }
 import ../model { Logger, Model, Results, Step, Stop, Structures }
-import ./helpers { restart }
+import ./helpers { register, restart }
 import ./playing { Event, Small, compare, compare_what_lasts, play_shift }
 
 with scenarios

@@ -3,15 +3,15 @@ import server/scenarios { close, wait }
 import ../main { with_server }
 import ../model { Stop }
 import ./helpers {
-  already_received, exchange, expect_given_out, register_pieces, register_with_a_mistake, restart,
-  send,
+  already_received, exchange, expect_given_out, register, register_pieces, restart, send,
+  three_with_a_typo,
 }
 
 with scenarios
 
 test "a correction frees the mistaken depths, keeps the piece's place, and outlasts a restart" {
   with_server(() => {
-    register_with_a_mistake()
+    register(three_with_a_typo)
     expect send("rig", "REGISTER 1900 2300 90 60") == "ERR overlap 2"
     expect send("rig", "CORRECT 2 cy 1450 1900 90 60") == "OK 4"
     expect send("rig", "REGISTER 1900 2300 90 60") == "OK 5"
@@ -28,7 +28,7 @@ test "a correction frees the mistaken depths, keeps the piece's place, and outla
 
 test "a refused correction changes nothing, and takes no number" {
   with_server(() => {
-    register_with_a_mistake()
+    register(three_with_a_typo)
     expect send("rig", "CORRECT 2 cy 1400 20100 90 60") == "ERR overlap 1"
     expect send("rig", "CORRECT 2 cy 1450 20100 90 60") == "ERR overlap 3"
     expect send("rig", "CORRECT 9 cy 5 5 90 60") == "ERR interval"
@@ -42,7 +42,7 @@ test "a refused correction changes nothing, and takes no number" {
 
 test "a logger that corrects its piece has the replacement, under its own name" {
   with_server(() => {
-    register_with_a_mistake()
+    register(three_with_a_typo)
     expect send("ann", "TAKE ann").starts_with("PIECE 1 ")
     expect send("rig", "WITHDRAW 1 ann") == "ERR held ann"
     expect send("rig", "CORRECT 1 ann 1000 1500 90 60") == "ERR held ann"
@@ -56,7 +56,7 @@ test "a logger that corrects its piece has the replacement, under its own name" 
 
 test "a replacement that's dropped goes to the front, and may be corrected in turn" {
   with_server(() => {
-    register_with_a_mistake()
+    register(three_with_a_typo)
     expect send("ann", "TAKE ann").starts_with("PIECE 1 ")
     expect send("bo", "TAKE bo").starts_with("PIECE 2 ")
     expect send("bo", "CORRECT 2 bo 1450 1900 90 60") == "OK 4"
@@ -83,7 +83,7 @@ test "the replacement of a filed piece joins the back of the queue" {
 
 test "a piece with wrong results is logged again, and both results can be read" {
   with_server(() => {
-    register_with_a_mistake()
+    register(three_with_a_typo)
     expect send("ann", "TAKE ann").starts_with("PIECE 1 ")
     expect send("rig", "RELOG 1 cy") == "ERR not_filed"
     expect send("ann", "ACK 1 30/18") == "OK 1"

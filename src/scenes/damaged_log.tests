@@ -6,7 +6,9 @@ import server/scenarios {
 }
 import ../main { with_server }
 import ../model { Model, Step, Stop }
-import ./helpers { exchange, piece_line, register_pieces, registration, restart, send, shut_down }
+import ./helpers {
+  exchange, piece_line, register, register_pieces, registration, restart, send, shut_down,
+}
 import ./playing { Event, Small, hang_up, play, play_shift }
 
 with scenarios
@@ -62,8 +64,7 @@ fn give_up_what_is_lost() {
 
 // Returns where the log ended before the acknowledgement, and before the last registration.
 fn file_one_piece_of_three() -> (Int, Int) {
-  expect send("rig", "REGISTER 0 100 90 60 90/0") == "OK 1"
-  expect send("rig", "REGISTER 100 200 90 60 90/0") == "OK 2"
+  register(["0 100 90 60 90/0", "100 200 90 60 90/0"])
   expect send("ann", "TAKE ann").starts_with("PIECE 1 ")
   before_filing = end_of_records("data/bench.0")
   expect send("ann", "ACK 1 180/30") == "OK 1"
@@ -153,8 +154,7 @@ test "damage with a good record after it can't be given up, and only a whole cop
 
 test "a dropped piece's move counts as confirmed once the log has had it at a clean stop" {
   with_server(() => {
-    expect send("rig", "REGISTER 0 100 90 60") == "OK 1"
-    expect send("rig", "REGISTER 100 200 90 60") == "OK 2"
+    register(["0 100 90 60", "100 200 90 60"])
     expect send("ann", "TAKE ann").starts_with("PIECE 1 ")
     expect send("bo", "TAKE bo").starts_with("PIECE 2 ")
     before_move = end_of_records("data/bench.0")

@@ -34,37 +34,30 @@ pub fn restart(stop: Stop) {
 
 // ## Pieces
 
+// Registers a piece for each of these lists of arguments, on a bench that has none yet.
+pub fn register(pieces: [Text]) {
+  for at, values in pieces { expect send("rig", "REGISTER {values}") == "OK {at + 1}" }
+}
+
 // Piece n covers the nth metre of the hole, and has one structure.
-pub fn registration(id: Int) -> Text { "REGISTER {(id - 1) * 1000} {id * 1000} 90 60 45/120" }
+fn metre(id: Int) -> Text { "{(id - 1) * 1000} {id * 1000} 90 60 45/120" }
+
+pub fn registration(id: Int) -> Text { "REGISTER {metre(id)}" }
 
 pub fn piece_line(id: Int) -> Text {
   "PIECE {id} {(id - 1) * 1000} {id * 1000} 90.00 60.00 45.00/120.00"
 }
 
-pub fn register_pieces(count: Int) {
-  for id in 1..=count { expect send("rig", registration(id)) == "OK {id}" }
-}
+pub fn register_pieces(count: Size) { register(List.filled_by(count, at => metre(at + 1))) }
 
-pub const first_registration = "REGISTER 1000 1450 90 60 90/0"
+// A piece whose one structure works out to 180/30, as it's registered and as TAKE gives it.
+pub const first_values = "1000 1450 90 60 90/0"
 pub const first_piece = "PIECE 1 1000 1450 90.00 60.00 90.00/0.00"
 
-pub fn give_ann_the_first_piece() {
-  expect send("rig", first_registration) == "OK 1"
-  expect send("ann", "TAKE ann") == first_piece
-}
+pub const three_in_a_row: List<Text> = [first_values, "1450 1900 90 60", "1900 2300 90 60"]
 
 // Piece 2 was meant to end at 1900.
-pub fn register_with_a_mistake() {
-  expect send("rig", "REGISTER 1000 1450 90 60 90/0") == "OK 1"
-  expect send("rig", "REGISTER 1450 19000 90 60") == "OK 2"
-  expect send("rig", "REGISTER 20000 20400 90 60") == "OK 3"
-}
-
-pub fn register_three_in_a_row() {
-  expect send("rig", "REGISTER 1000 1450 90 60 90/0") == "OK 1"
-  expect send("rig", "REGISTER 1450 1900 90 60") == "OK 2"
-  expect send("rig", "REGISTER 1900 2300 90 60") == "OK 3"
-}
+pub const three_with_a_typo: List<Text> = [first_values, "1450 19000 90 60", "20000 20400 90 60"]
 
 // Has a new logger take each of these pieces in turn.
 pub fn expect_given_out(ids: [Int]) {

@@ -1,13 +1,13 @@
 // LIST.
 import server/scenarios
 import ../main { with_server }
-import ./helpers { register_with_a_mistake, send }
+import ./helpers { register, send, three_with_a_typo }
 
 with scenarios
 
 test "LIST gives the pieces that overlap its depths, and not those that touch them" {
   with_server(() => {
-    register_with_a_mistake()
+    register(three_with_a_typo)
     expect send("rig", "LIST 1450 20000") == "LISTED 2:1450-19000"
     expect send("rig", "LIST 1449 1451") == "LISTED 1:1000-1450 2:1450-19000"
     expect send("rig", "LIST 19000 20000") == "LISTED"

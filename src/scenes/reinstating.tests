@@ -3,14 +3,15 @@ import server/scenarios
 import ../main { with_server }
 import ../model { Stop }
 import ./helpers {
-  already_received, exchange, expect_given_out, first_piece, register_three_in_a_row, restart, send,
+  already_received, exchange, expect_given_out, first_piece, register, restart, send,
+  three_in_a_row,
 }
 
 with scenarios
 
 test "a filed piece is reinstated with its results, and isn't given out again" {
   with_server(() => {
-    register_three_in_a_row()
+    register(three_in_a_row)
     expect send("ann", "TAKE ann\nACK 1 180/30") == "{first_piece}\nOK 1"
     expect send("rig", "WITHDRAW 1 cy") == "OK 1"
     expect send("rig", "REINSTATE 1") == "OK 1"
@@ -26,7 +27,7 @@ test "a filed piece is reinstated with its results, and isn't given out again" {
 
 test "a reinstated piece joins the back of the queue, takes no number, and outlasts a restart" {
   with_server(() => {
-    register_three_in_a_row()
+    register(three_in_a_row)
     expect send("rig", "WITHDRAW 1 cy") == "OK 1"
     expect send("rig", "REINSTATE 1") == "OK 1"
     expect send("rig", "RESULTS 1") == "QUEUED 1"
@@ -39,7 +40,7 @@ test "a reinstated piece joins the back of the queue, takes no number, and outla
 
 test "a reinstated piece goes to a waiting logger, and not to the one that had it" {
   with_server(() => {
-    register_three_in_a_row()
+    register(three_in_a_row)
     expect send("ann", "TAKE ann") == first_piece
     expect_given_out([2, 3])
     expect send("ann", "WITHDRAW 1 ann") == "OK 1"
@@ -53,7 +54,7 @@ test "a reinstated piece goes to a waiting logger, and not to the one that had i
 
 test "only a withdrawn piece can be reinstated" {
   with_server(() => {
-    register_three_in_a_row()
+    register(three_in_a_row)
     for request in ["REINSTATE", "REINSTATE 1 cy"] { expect send("rig", request) == "ERR syntax" }
     expect send("rig", "REINSTATE 0") == "ERR range"
     expect send("rig", "REINSTATE 9") == "ERR missing"
@@ -68,7 +69,7 @@ test "only a withdrawn piece can be reinstated" {
 
 test "a replacement is for good, whatever becomes of the piece that took over" {
   with_server(() => {
-    register_three_in_a_row()
+    register(three_in_a_row)
     expect send("rig", "CORRECT 3 cy 1900 2200 90 60") == "OK 4"
     expect send("rig", "WITHDRAW 4 cy") == "OK 4"
     expect send("rig", "REINSTATE 3") == "ERR replaced 4"
@@ -85,7 +86,7 @@ test "a replacement is for good, whatever becomes of the piece that took over" {
 
 test "a piece may be withdrawn and reinstated again" {
   with_server(() => {
-    register_three_in_a_row()
+    register(three_in_a_row)
     for request in ["WITHDRAW 2 cy", "REINSTATE 2", "WITHDRAW 2 di"] {
       expect send("rig", request) == "OK 2"
     }
@@ -100,7 +101,7 @@ test "a piece may be withdrawn and reinstated again" {
 
 test "a piece can't be reinstated while others have its depths, and then takes them back" {
   with_server(() => {
-    register_three_in_a_row()
+    register(three_in_a_row)
     expect send("rig", "WITHDRAW 2 cy") == "OK 2"
     expect send("rig", "REGISTER 1899 1900 90 60") == "OK 4"
     expect send("rig", "CORRECT 1 cy 1000 1451 90 60") == "OK 5"

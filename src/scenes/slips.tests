@@ -3,9 +3,7 @@ import server/scenarios { close, set_disk_fault, wait, write_bytes }
 import ../angles { Degrees }
 import ../main { with_server }
 import ../model { Tilt }
-import ./helpers {
-  exchange, first_piece, first_registration, give_ann_the_first_piece, receive, send,
-}
+import ./helpers { exchange, first_piece, first_values, receive, register, send }
 import ./playing { Small }
 
 with scenarios
@@ -17,7 +15,8 @@ fn expect_cut_off(connection: Str, lines: Str) {
 
 test "a logger that mistypes a command keeps its piece" {
   with_server(() => {
-    give_ann_the_first_piece()
+    register([first_values])
+    expect send("ann", "TAKE ann") == first_piece
     expect send("ann", "ack 1 180/30") == "ERR unknown"
     expect send("ann", "AKC 1 180/30") == "ERR unknown"
     expect send("ann", "RESULTS 1") == "HELD 1 ann"
@@ -29,7 +28,7 @@ test "what a logger types as it waits is dealt with after its piece" {
   with_server(() => {
     for name in ["ann", "bo"] { expect send(name, "TAKE {name}") == "" }
     expect send("ann", "\n\nhello") == ""
-    expect send("rig", first_registration) == "OK 1"
+    register([first_values])
     expect receive("ann") == "{first_piece}\nERR unknown"
     expect receive("ann") == "" and receive("bo") == ""
     expect send("ann", "RESULTS 1") == "HELD 1 ann"
@@ -41,14 +40,15 @@ test "a logger keeps its place in line, however much it types as it waits" {
     for name in ["ann", "bo"] { expect send(name, "TAKE {name}") == "" }
     expect exchange("ann", "{"\n".repeat(10_000)}oops\nACK 1 180/30\n") == ""
     wait(3h)
-    expect send("rig", first_registration) == "OK 1"
+    register([first_values])
     expect receive("ann") == "{first_piece}\nERR unknown\nOK 1" and receive("bo") == ""
   })
 }
 
 test "a logger keeps its piece after bytes that aren't UTF-8, or that begin another protocol" {
   with_server(() => {
-    give_ann_the_first_piece()
+    register([first_values])
+    expect send("ann", "TAKE ann") == first_piece
     not_text: List<u8> = [0xFF, 0xFE]
     tls: List<u8> = [0x16, 3, 1, 0, 4, 1, 0, 0, 0]
     stun: List<u8> = [0, 1, 0, 0, 0x21, 0x12, 0xA4, 0x42] + List.filled(12, u8(7))
@@ -60,7 +60,8 @@ test "a logger keeps its piece after bytes that aren't UTF-8, or that begin anot
 
 test "a logger may make any number of slips in a row" {
   with_server(() => {
-    give_ann_the_first_piece()
+    register([first_values])
+    expect send("ann", "TAKE ann") == first_piece
     expect send("ann", "{"oops\n".repeat(1_000)}ACK 1 180/30")
       == "{"ERR unknown\n".repeat(1_000)}OK 1"
   })
@@ -75,7 +76,8 @@ test "the reply to a slip isn't held back by a wait that follows it" {
 
 test "a slip doesn't cost a logger its piece while the disk can't be synced" {
   with_server(() => {
-    give_ann_the_first_piece()
+    register([first_values])
+    expect send("ann", "TAKE ann") == first_piece
     set_disk_fault(:error)
     expect exchange("rig", "REGISTER 0 10 0 0\n", 1m) == "BYE disk"
     expect send("ann", "\noops") == "ERR unknown"
@@ -88,7 +90,8 @@ test "a slip doesn't cost a logger its piece while the disk can't be synced" {
 
 test "a logger that leaves after a slip returns its piece to the front" {
   with_server(() => {
-    give_ann_the_first_piece()
+    register([first_values])
+    expect send("ann", "TAKE ann") == first_piece
     expect send("rig", "REGISTER 1450 1900 90 60") == "OK 2"
     expect send("ann", "oops") == "ERR unknown"
     close("ann")
@@ -99,7 +102,8 @@ test "a logger that leaves after a slip returns its piece to the front" {
 
 test "NONE establishes a connection, and a later refusal doesn't undo that" {
   with_server(() => {
-    give_ann_the_first_piece()
+    register([first_values])
+    expect send("ann", "TAKE ann") == first_piece
     expect send("bo", "TAKE bo 0") == "NONE"
     expect send("bo", "take bo") == "ERR unknown"
     expect send("bo", "STATUS") == "STATUS queued 0 held 1 filed 0"
@@ -109,7 +113,7 @@ test "NONE establishes a connection, and a later refusal doesn't undo that" {
 
 test "a blank line doesn't establish a connection" {
   with_server(() => {
-    expect send("rig", first_registration) == "OK 1"
+    register([first_values])
     expect_cut_off("stranger", "\nHELO there\nREGISTER 0 10 0 0")
     expect send("office", "STATUS") == "STATUS queued 1 held 0 filed 0"
   })
@@ -117,7 +121,7 @@ test "a blank line doesn't establish a connection" {
 
 test "a refused request doesn't establish a connection" {
   with_server(() => {
-    expect send("rig", first_registration) == "OK 1"
+    register([first_values])
     set_disk_fault(:full, optional: true)
     (request, refusal) =
       each(("SHOW 9", "ERR missing"), ("TAKE", "ERR syntax"), ("REGISTER 0 10 0 0", "ERR disk"))
@@ -160,7 +164,8 @@ fn line_of(opening: Str, words: [Word]) -> List<u8> {
 
 test "no line takes a piece from its logger, except an ACK that files it" (words: List<Word>) {
   with_server(() => {
-    give_ann_the_first_piece()
+    register([first_values])
+    expect send("ann", "TAKE ann") == first_piece
     for opening in openings {
       reply = write_bytes("ann", concat([line_of(opening, words), "\n"]), 1s)
       if opening.starts_with("ACK") and reply.bytes() == "OK 1\n" {
@@ -175,7 +180,8 @@ test "no line takes a piece from its logger, except an ACK that files it" (words
 
 test "a WITHDRAW or a CORRECT takes a piece only from its sender, and says so" (words: List<Word>) {
   with_server(() => {
-    give_ann_the_first_piece()
+    register([first_values])
+    expect send("ann", "TAKE ann") == first_piece
     opening = each("WITHDRAW", "WITHDRAW 1 cy", "CORRECT", "CORRECT 1 cy", "CORRECT 1 cy 0 9 0 0")
     line = concat([line_of(opening, words), "\n"])
     expect write_bytes("rig", line, 1s).bytes().starts_with("ERR ")
@@ -194,7 +200,7 @@ test "a WITHDRAW or a CORRECT takes a piece only from its sender, and says so" (
 
 test "a stranger changes nothing, whatever its first line has" (words: List<Word>) {
   with_server(() => {
-    expect send("rig", first_registration) == "OK 1"
+    register([first_values])
     opening = concat([each("", " \r\n"), line_of("hello", words)])
     commands_after = "\nREGISTER 0 10 0 0\nTAKE eve\nACK 1 1/1\n"
     expect write_bytes("stranger", concat([opening, commands_after]), 1s).is_closed()

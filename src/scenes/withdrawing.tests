@@ -2,13 +2,13 @@
 import server/scenarios
 import ../main { with_server }
 import ../model { Stop }
-import ./helpers { piece_line, register_pieces, register_with_a_mistake, restart, send }
+import ./helpers { piece_line, register, register_pieces, restart, send, three_with_a_typo }
 
 with scenarios
 
 test "a withdrawn piece frees its logger and its depths, and its record stays" {
   with_server(() => {
-    register_with_a_mistake()
+    register(three_with_a_typo)
     expect send("ann", "TAKE ann").starts_with("PIECE 1 ")
     expect send("ann", "WITHDRAW 1 ann") == "OK 1"
     expect send("ann", "TAKE ann") == "PIECE 2 1450 19000 90.00 60.00"
