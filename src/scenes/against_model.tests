@@ -2,7 +2,6 @@
 import server/scenarios
 import ../main { with_server }
 import ../model { Logger, Model, Results, Step, Stop, Structures }
-import ./helpers { register, restart }
 import ./playing { Event, Small, compare, compare_what_lasts, play_shift }
 
 with scenarios

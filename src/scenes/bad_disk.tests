@@ -3,10 +3,18 @@ import server/scenarios { checkpoint, close, set_disk_fault, wait, write_bytes }
 import ../main { with_server }
 import ../model { Stop }
 import ./helpers {
-  exchange, expect_given_out, piece_line, receive, register_pieces, registration, restart, send,
+  disconnect, exchange, expect_given_out, free_disk, piece_line, receive, register_pieces,
+  registration, restart, send,
 }
 
 with scenarios
+
+// Waits until the log takes records again, but not for the second after which the server tries to
+// save a dropped piece's move by itself. So any such move is still unsaved.
+fn free_disk_before_a_retry() {
+  set_disk_fault(:ok)
+  wait(200ms)
+}
 
 test "on a full disk, changes are refused and a dropped piece still goes back" {
   with_server(() => {
@@ -21,8 +29,7 @@ test "on a full disk, changes are refused and a dropped piece still goes back" {
     close("ann")
     expect send("bo", "TAKE bo") == piece_line(1)
 
-    set_disk_fault(:ok)
-    wait(5s)
+    free_disk()
     expect send("bo", "ACK 1 30/40") == "OK 1"
     expect send("rig", registration(2)) == "OK 2"
   })
@@ -49,11 +56,9 @@ test "a dropped piece's place is saved by the next reply or a shutdown, with no 
     register_pieces(2)
     for i, name in ["ann", "bo"] { expect send(name, "TAKE {name}") == piece_line(i + 1) }
     set_disk_fault(:full)
-    close("bo")
-    wait(10ms)
+    disconnect("bo")
 
-    set_disk_fault(:ok)
-    wait(200ms)
+    free_disk_before_a_retry()
     stop = each(Stop.all)
     if stop is not :sigterm { expect send("rig", registration(3)) == "OK 3" }
     restart(stop)
@@ -69,8 +74,7 @@ test "a piece that's filed before its move is saved leaves a log that opens" {
     close("ann")
     expect send("bo", "TAKE bo") == piece_line(1)
 
-    set_disk_fault(:ok)
-    wait(200ms)
+    free_disk_before_a_retry()
     expect send("bo", "ACK 1 10/20") == "OK 1"
     restart(:sigterm)
     expect send("office", "RESULTS 1") == "FILED 1 bo 10.00/20.00"
@@ -91,8 +95,7 @@ test "on a full disk, a correction is refused last of all, and changes nothing" 
     expect send("rig", "STATUS") == "STATUS queued 0 held 1 filed 1"
     expect send("rig", "LIST 0 9000") == "LISTED 1:0-1000 2:1000-2000"
 
-    set_disk_fault(:ok)
-    wait(5s)
+    free_disk()
     expect send("rig", "RELOG 1 cy") == "OK 3"
   })
 }
@@ -102,13 +105,9 @@ test "a piece that's withdrawn or corrected before its move is saved leaves the 
     register_pieces(3)
     for i, name in ["ann", "bo", "cy"] { expect send(name, "TAKE {name}") == piece_line(i + 1) }
     set_disk_fault(:full)
-    for name in ["bo", "cy"] {
-      close(name)
-      wait(10ms)
-    }
+    for name in ["bo", "cy"] { disconnect(name) }
 
-    set_disk_fault(:ok)
-    wait(200ms)
+    free_disk_before_a_retry()
     is_corrected = each(false, true)
     request = if is_corrected { "CORRECT 2 di 1000 1500 90 60" } else { "WITHDRAW 2 di" }
     expect send("rig", request) == if is_corrected { "OK 4" } else { "OK 2" }
@@ -128,8 +127,7 @@ test "on a full disk, a reinstatement is refused last of all, and changes nothin
     expect send("rig", "RESULTS 1") == "WITHDRAWN 1 cy"
     expect send("rig", "LIST 0 9000") == "LISTED 4:1500-3000"
 
-    set_disk_fault(:ok)
-    wait(5s)
+    free_disk()
     expect send("rig", "REINSTATE 1") == "OK 1"
   })
 }
@@ -139,13 +137,9 @@ test "a reinstated piece is at the back, even if its move to the front had yet t
     register_pieces(3)
     for i, name in ["ann", "bo", "cy"] { expect send(name, "TAKE {name}") == piece_line(i + 1) }
     set_disk_fault(:full)
-    for name in ["cy", "bo"] {
-      close(name)
-      wait(10ms)
-    }
+    for name in ["cy", "bo"] { disconnect(name) }
 
-    set_disk_fault(:ok)
-    wait(200ms)
+    free_disk_before_a_retry()
     expect send("rig", "WITHDRAW 2 di\nREINSTATE 2") == "OK 2\nOK 2"
     restart(each(Stop.all))
     expect_given_out([3, 1, 2])

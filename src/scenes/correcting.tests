@@ -1,10 +1,10 @@
 // CORRECT and RELOG.
-import server/scenarios { close, wait }
+import server/scenarios
 import ../main { with_server }
 import ../model { Stop }
 import ./helpers {
-  already_received, exchange, expect_given_out, register, register_pieces, restart, send,
-  three_with_a_typo,
+  already_received, disconnect, expect_given_out, join_the_line, register, register_pieces, restart,
+  send, three_with_a_typo,
 }
 
 with scenarios
@@ -60,8 +60,7 @@ test "a replacement that's dropped goes to the front, and may be corrected in tu
     expect send("ann", "TAKE ann").starts_with("PIECE 1 ")
     expect send("bo", "TAKE bo").starts_with("PIECE 2 ")
     expect send("bo", "CORRECT 2 bo 1450 1900 90 60") == "OK 4"
-    close("bo")
-    wait(10ms)
+    disconnect("bo")
     expect send("rig", "CORRECT 4 cy 1450 1950 90 60") == "OK 5"
 
     restart(each(Stop.all))
@@ -88,7 +87,7 @@ test "a piece with wrong results is logged again, and both results can be read" 
     expect send("rig", "RELOG 1 cy") == "ERR not_filed"
     expect send("ann", "ACK 1 30/18") == "OK 1"
     expect_given_out([2, 3])
-    expect exchange("bo", "TAKE bo\n", 10ms) == ""
+    join_the_line("bo")
     expect send("rig", "RELOG 1 cy") == "OK 4"
     expect already_received("bo") == "PIECE 4 1000 1450 90.00 60.00 90.00/0.00"
     expect send("bo", "ACK 4 180/30") == "OK 4"

@@ -7,7 +7,8 @@ import server/scenarios {
 import ../main { with_server }
 import ../model { Model, Step, Stop }
 import ./helpers {
-  exchange, piece_line, register, register_pieces, registration, restart, send, shut_down,
+  exchange, free_disk, piece_line, register, register_pieces, registration, restart, send,
+  shut_down,
 }
 import ./playing { Event, Small, hang_up, play, play_shift }
 
@@ -181,8 +182,7 @@ test "data with no note of what was confirmed opens, even on a full disk, and th
     expect try_to_start() and since.was_logged("taken to be whole")
     expect send("office", "RESULTS 1") == "QUEUED 1"
     if is_full {
-      set_disk_fault(:ok)
-      wait(5s)
+      free_disk()
       expect send("office", registration(2)) == "OK 2"
     }
 

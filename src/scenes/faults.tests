@@ -1,7 +1,9 @@
 // Each of these runs many times, with a crash, a power failure or a bad disk at each step in turn.
 import server/scenarios { close, wait }
 import ../main { with_server }
-import ./helpers { expect_given_out, piece_line, register_pieces, registration, restart, send }
+import ./helpers {
+  expect_given_out, piece_line, register_pieces, registration, restart, send, time_to_recover,
+}
 
 with scenarios
 
@@ -9,7 +11,7 @@ test "whatever fails, a confirmed piece is kept, and a retry doesn't register it
   with_server(() => {
     reply = simulate(() => send("rig", registration(1)))
 
-    wait(5s)
+    wait(time_to_recover)
     retry = send("new rig", registration(1))
     expect retry == "ERR overlap 1" or (retry == "OK 1" and reply != "OK 1")
     restart(:power_loss)
@@ -24,7 +26,7 @@ test "whatever fails, confirmed results are kept, and a piece is filed just once
     reply = simulate(() => send("ann", "ACK 1 10/20"))
 
     close("ann")
-    wait(5s)
+    wait(time_to_recover)
     taken = send("bo", "TAKE bo 0")
     was_filed = taken == "NONE"
     expect was_filed or (taken == piece_line(1) and reply != "OK 1")
@@ -43,7 +45,7 @@ test "whatever fails, a correction is all or nothing, and a retry doesn't make i
     request = "CORRECT 1 cy 0 900 90 60"
     reply = simulate(() => send("rig", request))
 
-    wait(5s)
+    wait(time_to_recover)
     listed = send("new rig", "LIST 0 9000")
     was_made = listed == "LISTED 2:0-900"
     expect was_made or (listed == "LISTED 1:0-1000" and reply != "OK 2")
@@ -60,7 +62,7 @@ test "whatever fails, a confirmed withdrawal is kept" {
     register_pieces(1)
     reply = simulate(() => send("rig", "WITHDRAW 1 cy"))
 
-    wait(5s)
+    wait(time_to_recover)
     retry = send("new rig", "WITHDRAW 1 cy")
     expect retry == "ERR withdrawn" or (retry == "OK 1" and reply != "OK 1")
     restart(:power_loss)
@@ -74,7 +76,7 @@ test "whatever fails, a confirmed reinstatement is kept, and a retry doesn't mov
     expect send("rig", "WITHDRAW 1 cy") == "OK 1"
     reply = simulate(() => send("rig", "REINSTATE 1"))
 
-    wait(5s)
+    wait(time_to_recover)
     expect send("new rig", registration(3)) == "OK 3"
     retry = send("new rig", "REINSTATE 1")
     was_made = retry == "ERR not_withdrawn"
@@ -92,7 +94,7 @@ test "whatever fails as a filed piece is reinstated, it keeps its results and is
     expect send("ann", "TAKE ann\nACK 1 10/20\nWITHDRAW 1 cy").ends_with("OK 1\nOK 1")
     reply = simulate(() => send("rig", "REINSTATE 1"))
 
-    wait(5s)
+    wait(time_to_recover)
     restart(:power_loss)
     results = send("office", "RESULTS 1")
     expect results == "FILED 1 ann 10.00/20.00"

@@ -1,7 +1,7 @@
 // ORIENT and ACK.
-import server/scenarios { close, wait }
+import server/scenarios
 import ../main { with_server }
-import ./helpers { piece_line, register_pieces, send }
+import ./helpers { disconnect, piece_line, register_pieces, send }
 
 with scenarios
 
@@ -37,8 +37,7 @@ test "only the connection that has a piece can file it, and only once" {
     expect send("ann", "ACK 1 2/2") == "OK 1"
     expect send("ann", "ACK 1 3/3") == "ERR filed"
 
-    close("ann")
-    wait(10ms)
+    disconnect("ann")
     expect send("rig", "RESULTS 1") == "FILED 1 ann 2.00/2.00"
     expect send("rig", "STATUS") == "STATUS queued 0 held 1 filed 1"
   })

@@ -1,7 +1,7 @@
 // Who gives way when a newcomer finds the server full.
 import server/scenarios { wait }
 import ../main { with_three_places }
-import ./helpers { already_received, exchange, send }
+import ./helpers { already_received, exchange, send, time_to_notice }
 
 with scenarios
 
@@ -35,7 +35,7 @@ fn expect_room_made_by_the_idle(crowd: [Past]) {
     in_order = crowd.sorted_by(past => Int(past))
     var next_id = 1
     for at, past in in_order {
-      replies = exchange("{at}", past.lines.replace("#", "{next_id}"), 10ms)
+      replies = exchange("{at}", past.lines.replace("#", "{next_id}"), time_to_notice)
       next_id += past.lines.count("REGISTER") + past.lines.count("CORRECT")
       expect not replies.contains("BYE")
     }

@@ -1,8 +1,14 @@
 // What the scenes of several subjects share.
-import server/scenarios { kill, power_loss, send_sigterm, start, write_bytes }
+import server/scenarios {
+  close, kill, power_loss, send_sigterm, set_disk_fault, start, wait, write_bytes,
+}
 import ../model { Stop }
 
 // ## Talking to the server
+
+// Long enough for the server to act on what a client did. It's far less than the second after which
+// a waiter looks up or a move is tried again, so neither of those can hide a missed step.
+pub const time_to_notice = 10ms
 
 // Sends a request on the named connection, which stays open. Returns the reply, which is empty if
 // there's none within a second.
@@ -17,7 +23,27 @@ pub fn exchange(connection: Str, text: Str, timeout: Duration = 1s) -> Text {
   write_bytes(connection, text, timeout).bytes().utf8_lossy().trim_end()
 }
 
-// ## Stopping it
+// Has the logger of this name begin a TAKE that finds no piece.
+pub fn join_the_line(logger: Str) {
+  expect exchange(logger, "TAKE {logger}\n", time_to_notice) == ""
+}
+
+// Closes the connection, and gives the server time to take back any piece that it had.
+pub fn disconnect(connection: Str) {
+  close(connection)
+  wait(time_to_notice)
+}
+
+// ## Restarts and the disk
+
+// After a fault, the log goes on refusing records for a moment, and a move that it refused is tried
+// again only once a second. This is ample for both.
+pub const time_to_recover = 5s
+
+pub fn free_disk() {
+  set_disk_fault(:ok)
+  wait(time_to_recover)
+}
 
 pub fn shut_down(stop: Stop) {
   match stop {

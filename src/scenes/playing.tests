@@ -1,7 +1,7 @@
 // Helpers that take the model's steps on the real server, and compare the two.
 import server/scenarios { close, set_disk_fault, start, wait, write_bytes }
 import ../model { Bearing, Logger, Model, Step, Stop, Structures }
-import ./helpers { already_received, restart, send, shut_down }
+import ./helpers { already_received, free_disk, send, shut_down, time_to_notice }
 
 // ## Single steps
 
@@ -38,8 +38,7 @@ pub fn play(step: Step) -> Text {
       ""
     }
     :free_disk => {
-      set_disk_fault(:ok)
-      wait(5s)  // The log goes on refusing records for a moment.
+      free_disk()
       ""
     }
     :restart(stop) => {
@@ -68,7 +67,7 @@ fn mistype(connection: Str) -> Text {
 pub fn hang_up(connection: Str) {
   _ = send(connection, "STATUS")  // A connection has to be open before it can be closed.
   close(connection)
-  wait(100ms)
+  wait(10 * time_to_notice)  // In a race, the simulation may resume the server late.
 }
 
 // Takes the step on both, and compares its reply, what each logger is then sent, and the counts.

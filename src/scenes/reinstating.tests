@@ -3,7 +3,7 @@ import server/scenarios
 import ../main { with_server }
 import ../model { Stop }
 import ./helpers {
-  already_received, exchange, expect_given_out, first_piece, register, restart, send,
+  already_received, expect_given_out, first_piece, join_the_line, register, restart, send,
   three_in_a_row,
 }
 
@@ -44,7 +44,7 @@ test "a reinstated piece goes to a waiting logger, and not to the one that had i
     expect send("ann", "TAKE ann") == first_piece
     expect_given_out([2, 3])
     expect send("ann", "WITHDRAW 1 ann") == "OK 1"
-    expect exchange("bo", "TAKE bo\n", 10ms) == ""
+    join_the_line("bo")
     expect send("ann", "REINSTATE 1") == "OK 1"
     expect already_received("bo") == first_piece
     expect send("ann", "ACK 1 180/30") == "ERR not_held"

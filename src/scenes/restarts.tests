@@ -1,8 +1,8 @@
 // What outlasts a shutdown, a kill or a power failure.
-import server/scenarios { close, send_sigterm, set_disk_fault, start, wait }
+import server/scenarios { send_sigterm, set_disk_fault, start }
 import ../main { with_server }
 import ../model { Stop }
-import ./helpers { exchange, piece_line, register_pieces, registration, restart, send }
+import ./helpers { disconnect, exchange, piece_line, register_pieces, registration, restart, send }
 
 with scenarios
 
@@ -11,10 +11,7 @@ test "results, depths and the order of the queue survive a restart" {
     register_pieces(5)
     for i, name in ["ann", "bo", "cy"] { expect send(name, "TAKE {name}") == piece_line(i + 1) }
     expect send("ann", "ACK 1 10/20") == "OK 1"
-    for name in ["bo", "cy"] {
-      close(name)
-      wait(10ms)
-    }
+    for name in ["bo", "cy"] { disconnect(name) }
 
     expect send("rig", "STATUS") == "STATUS queued 4 held 0 filed 1"
     restart(each(Stop.all))

@@ -1,9 +1,9 @@
 // Lines that aren't commands, from loggers and from strangers.
-import server/scenarios { close, set_disk_fault, wait, write_bytes }
+import server/scenarios { set_disk_fault, wait, write_bytes }
 import ../angles { Degrees }
 import ../main { with_server }
 import ../model { Tilt }
-import ./helpers { exchange, first_piece, first_values, receive, register, send }
+import ./helpers { disconnect, exchange, first_piece, first_values, receive, register, send }
 import ./playing { Small }
 
 with scenarios
@@ -94,8 +94,7 @@ test "a logger that leaves after a slip returns its piece to the front" {
     expect send("ann", "TAKE ann") == first_piece
     expect send("rig", "REGISTER 1450 1900 90 60") == "OK 2"
     expect send("ann", "oops") == "ERR unknown"
-    close("ann")
-    wait(10ms)
+    disconnect("ann")
     expect send("bo", "TAKE bo") == first_piece
   })
 }

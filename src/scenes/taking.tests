@@ -2,7 +2,8 @@
 import server/scenarios { close, wait, write_bytes_until }
 import ../main { with_server }
 import ./helpers {
-  already_received, exchange, piece_line, receive, register_pieces, registration, send,
+  already_received, disconnect, exchange, join_the_line, piece_line, receive, register_pieces,
+  registration, send,
 }
 
 with scenarios
@@ -32,11 +33,10 @@ test "waiting loggers are served in the order of their arrival, however long the
 
 test "a waiting logger gets a new or a dropped piece at once" {
   with_server(() => {
-    for name in ["ann", "bo"] { expect exchange(name, "TAKE {name}\n", 10ms) == "" }
+    for name in ["ann", "bo"] { join_the_line(name) }
     register_pieces(1)
     expect already_received("ann") == piece_line(1)
-    close("ann")
-    wait(10ms)
+    disconnect("ann")
     expect already_received("bo") == piece_line(1)
   })
 }
@@ -54,8 +54,7 @@ test "a logger that disconnects returns its piece to the front of the queue" {
   with_server(() => {
     register_pieces(2)
     expect send("ann", "TAKE ann") == piece_line(1)
-    close("ann")
-    wait(10ms)
+    disconnect("ann")
     expect send("bo", "TAKE bo") == piece_line(1)
   })
 }
