@@ -12,25 +12,31 @@ pub type Bearing = Int where -800 <= it <= 800
 pub type Structures = List<(Tilt, Turn)> where it.size <= 2
 pub type Results = List<(Bearing, Tilt)> where it.size <= 2
 
-pub type Step =
-  | register(start: Size, end: Size, Structures)
+pub type UpTo<most> = Int where 0 <= it <= most
+
+// No depth or piece number is over `most`, so a test can generate steps that often share them.
+pub type StepUpTo<most> =
+  | register(start: UpTo<most>, end: UpTo<most>, Structures)
   | take_next(Logger)
   | wait_in_line(Logger)
-  | acknowledge(Logger, piece: Size, Results)
-  | withdraw(Logger, piece: Size)
-  | reinstate(Logger, piece: Size)
-  | correct(Logger, piece: Size, start: Size, end: Size, Structures)
-  | relog(Logger, piece: Size)
+  | acknowledge(Logger, piece: UpTo<most>, Results)
+  | withdraw(Logger, piece: UpTo<most>)
+  | reinstate(Logger, piece: UpTo<most>)
+  | correct(Logger, piece: UpTo<most>, start: UpTo<most>, end: UpTo<most>, Structures)
+  | relog(Logger, piece: UpTo<most>)
   | disconnect(Logger)
   | press_enter(Logger)
   | mistype(Logger)
-  | show(piece: Size)
-  | results(piece: Size)
-  | list(from: Size, to: Size)
+  | show(piece: UpTo<most>)
+  | results(piece: UpTo<most>)
+  | list(from: UpTo<most>, to: UpTo<most>)
   | status
   | fill_disk
   | free_disk
   | restart(Stop)  // A full disk is freed while the server is down.
+
+// No test comes near this limit.
+pub type Step = StepUpTo<1_000_000>
 
 pub data Core { start: Int, end: Int, structures: Structures }
 
@@ -51,7 +57,7 @@ pub data Model {
 }
 
 // Takes the step, and returns the reply that the server should give.
-pub fn Model.reply_to(edit self, step: Step) -> Text {
+pub fn Model.reply_to<most>(edit self, step: StepUpTo<most>) -> Text {
   match step {
     :register(start, end, structures) => @register(Core { start, end, structures })
     :take_next(logger) => @tell(logger.name, @take_next(logger.name))

@@ -1,52 +1,15 @@
 // Generated requests and shifts, which the server has to answer as the model does.
 import server/scenarios
 import ../main { with_server }
-import ../model { Logger, Model, Results, Step, Stop, Structures }
-import ./playing { Event, Small, compare, compare_what_lasts, play_shift }
+import ../model { Logger, Model, Step, StepUpTo, Stop }
+import ./helpers { Small }
+import ./playing { Event, compare, compare_what_lasts, play_shift }
 
 with scenarios
 
-// Anything that a client might try. Much of it is refused.
-type Attempt =
-  | register(start: Small, end: Small, Structures)
-  | take_next(Logger)
-  | wait_in_line(Logger)
-  | acknowledge(Logger, piece: Small, Results)
-  | withdraw(Logger, piece: Small)
-  | reinstate(Logger, piece: Small)
-  | correct(Logger, piece: Small, start: Small, end: Small, Structures)
-  | relog(Logger, piece: Small)
-  | disconnect(Logger)
-  | press_enter(Logger)
-  | mistype(Logger)
-  | show(piece: Small)
-  | results(piece: Small)
-  | list(from: Small, to: Small)
-  | fill_disk
-  | free_disk
-  | restart(Stop)
-
-fn step_of(attempt: Attempt) -> Step {
-  match attempt {
-    :register(start, end, structures) => :register(start, end, structures)
-    :take_next(logger) => :take_next(logger)
-    :wait_in_line(logger) => :wait_in_line(logger)
-    :acknowledge(logger, id, results) => :acknowledge(logger, id, results)
-    :withdraw(logger, id) => :withdraw(logger, id)
-    :reinstate(logger, id) => :reinstate(logger, id)
-    :correct(logger, id, start, end, structures) => :correct(logger, id, start, end, structures)
-    :relog(logger, id) => :relog(logger, id)
-    :disconnect(logger) => :disconnect(logger)
-    :press_enter(logger) => :press_enter(logger)
-    :mistype(logger) => :mistype(logger)
-    :show(id) => :show(id)
-    :results(id) => :results(id)
-    :list(from, to) => :list(from, to)
-    :fill_disk => :fill_disk
-    :free_disk => :free_disk
-    :restart(stop) => :restart(stop)
-  }
-}
+// Anything that a client might try, and much of it is refused. The numbers are small, so that steps
+// often name the same depths and pieces. STATUS is left out because it follows every step.
+type Attempt = StepUpTo<6> where it is not :status
 
 test "the server replies as the model does" (attempts: List<Attempt>, stop: Stop) {
   with_server(() => {
@@ -57,7 +20,8 @@ test "the server replies as the model does" (attempts: List<Attempt>, stop: Stop
       :take_next(:ann),
       :take_next(:bo),
     ]
-    for step in head_start + attempts.map(step_of) { compare(edit model, step) }
+    for step in head_start { compare(edit model, step) }
+    for attempt in attempts { compare(edit model, attempt) }
     compare_what_lasts(edit model, stop)
   })
 }
@@ -98,8 +62,8 @@ test "pieces that were filed, dropped, held or queued come back as the model say
     var model = Model {}
     play_shift(edit model, List.filled(6, Event.drill([(45, 120)])))
     play_shift(edit model, [:ask(:ann), :ask(:bo), :ask(:cy), :finish(:ann, 10), :leave(:cy)])
-    compare(edit model, :disconnect(:bo))
-    for id in [1, 2, 4, 5] { compare(edit model, :withdraw(:ann, id)) }
+    compare(edit model, Step.disconnect(:bo))
+    for id in [1, 2, 4, 5] { compare(edit model, Step.withdraw(:ann, id)) }
 
     play_shift(edit model, between + order.map(pick => Event.think_again(:di, pick)))
     compare_what_lasts(edit model, stop)

@@ -7,10 +7,10 @@ import server/scenarios {
 import ../main { with_server }
 import ../model { Model, Step, Stop }
 import ./helpers {
-  exchange, free_disk, piece_line, register, register_pieces, registration, restart, send,
+  Small, exchange, free_disk, piece_line, register, register_pieces, registration, restart, send,
   shut_down,
 }
-import ./playing { Event, Small, hang_up, play, play_shift }
+import ./playing { Event, hang_up, play, play_shift }
 
 with scenarios
 
@@ -249,7 +249,7 @@ test "however a shift ends and its log is damaged, the bench has all that it con
     if stop is :power_loss { wait(2s) }  // The last moments before one aren't covered.
     shut_down(stop)
     set_disk_fault(:ok)
-    _ = model.reply_to(:restart(stop))
+    _ = model.reply_to(Step.restart(stop))
 
     whole = ["data/bench.0", "data/bench.1"].map(path => (copy path, contents(path)))
     damage_log(damage, from_end)

@@ -4,6 +4,9 @@ import server/scenarios {
 }
 import ../model { Stop }
 
+// A generated number is small, so that it often names a piece that exists.
+pub type Small = Int where 0 <= it <= 6
+
 // ## Talking to the server
 
 // Long enough for the server to act on what a client did. It's far less than the second after which

@@ -1,15 +1,12 @@
 // Helpers that take the model's steps on the real server, and compare the two.
 import server/scenarios { close, set_disk_fault, start, wait, write_bytes }
-import ../model { Bearing, Logger, Model, Step, Stop, Structures }
-import ./helpers { already_received, free_disk, send, shut_down, time_to_notice }
+import ../model { Bearing, Logger, Model, Step, StepUpTo, Stop, Structures }
+import ./helpers { Small, already_received, free_disk, send, shut_down, time_to_notice }
 
 // ## Single steps
 
-// The numbers are small, so that steps often name the same depths and pieces.
-pub type Small = Int where 0 <= it <= 6
-
 // Takes one of the model's steps on the real server, and returns the reply.
-pub fn play(step: Step) -> Text {
+pub fn play<most>(step: StepUpTo<most>) -> Text {
   match step {
     :register(start, end, structures) => send("rig", "REGISTER {values(start, end, structures)}")
     :take_next(logger) => send(logger.name, "TAKE {logger.name} 0")
@@ -71,7 +68,7 @@ pub fn hang_up(connection: Str) {
 }
 
 // Takes the step on both, and compares its reply, what each logger is then sent, and the counts.
-pub fn compare(edit model: Model, step: Step) {
+pub fn compare<most>(edit model: Model, step: StepUpTo<most>) {
   // A request that's sent during a wait isn't read until the wait ends.
   if step is :take_next(logger)
       | :wait_in_line(logger)
@@ -89,17 +86,17 @@ pub fn compare(edit model: Model, step: Step) {
     expect already_received(logger.name) == (sent.get(logger.name) else "")
   }
 
-  expect play(:status) == model.reply_to(:status)
+  expect play(Step.status) == model.reply_to(Step.status)
 }
 
 // Compares every piece, and then the whole of the queue's order, after a restart.
 pub fn compare_what_lasts(edit model: Model, stop: Stop) {
-  compare(edit model, :restart(stop))
+  compare(edit model, Step.restart(stop))
   for id in 1..=model.cores.size {
     for step in [Step.show(id), :results(id)] { expect play(step) == model.reply_to(step) }
   }
 
-  expect play(:list(0, 200)) == model.reply_to(:list(0, 200))
+  expect play(Step.list(0, 200)) == model.reply_to(Step.list(0, 200))
   for place, id in model.queue {
     expect send("place {place}", "TAKE ann 0").starts_with("PIECE {id} ")
   }

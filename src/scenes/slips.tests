@@ -3,8 +3,7 @@ import server/scenarios { set_disk_fault, wait, write_bytes }
 import ../angles { Degrees }
 import ../main { with_server }
 import ../model { Tilt }
-import ./helpers { disconnect, exchange, first_piece, first_values, receive, register, send }
-import ./playing { Small }
+import ./helpers { Small, disconnect, exchange, first_piece, first_values, receive, register, send }
 
 with scenarios
 
