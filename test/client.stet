@@ -23,6 +23,8 @@ pub fn stop_server(take server: exec.Child) {
   if exec.stop(server, :term, 10s) is not :exited(0) { panic("the server didn't stop cleanly") }
 }
 
+pub fn connect(port: net.Port) -> net.Conn { net.connect("127.0.0.1", port) }
+
 pub fn reply_to(socket: net.Conn, request: Str) -> Text {
   var connection = listener.wrap_outgoing(socket.id(), 2m)
   connection.send("{request}\n")

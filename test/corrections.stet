@@ -4,7 +4,7 @@ import exec
 import net
 import settings
 import tasks
-import ./client { ask, expect_reply, start_server, stop_server }
+import ./client { ask, connect, expect_reply, start_server, stop_server }
 
 const piece_count = 50_000
 
@@ -22,7 +22,7 @@ fn for_each_metre<E>(
   rounds = piece_count / client_count
   tasks
     .map_index(client_count, client => {
-      socket = net.connect("127.0.0.1", port)
+      socket = connect(port)
       var replies = List<Text>()
       for round in 0..rounds { replies.push(work(socket, client * rounds + round)) }
       replies
@@ -70,7 +70,7 @@ fn main() {
 
   _ = exec.stop(first_server, :kill, 10s)
   second_server = start_server(port)
-  ann = net.connect("127.0.0.1", port)
+  ann = connect(port)
   expect_reply(ann, "STATUS", "STATUS queued 10 held 0 filed 0 withdrawn {2 * piece_count - 10}")
   for metre in kept {
     id = replacements[metre]
@@ -88,7 +88,7 @@ fn main() {
 
   _ = exec.stop(second_server, :kill, 10s)
   third_server = start_server(port)
-  bo = net.connect("127.0.0.1", port)
+  bo = connect(port)
   counts = "queued {piece_count - 10} held 0 filed 10 withdrawn {piece_count}"
   expect_reply(bo, "STATUS", "STATUS {counts}")
 

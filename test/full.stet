@@ -6,19 +6,13 @@ import net
 import settings
 import tasks
 import server/listener
-import ./client { ask, expect_reply, reply_to, start_server, stop_server }
+import ./client { ask, connect, expect_reply, reply_to, start_server, stop_server }
+import ./filling { angles, memory, registration, too_many_pieces, work_until_full }
 
-// Each of these is several times what fits in `small_memory`.
+const small_memory_mb = 32
+
+// This is several times what fits in that memory.
 const too_many_connections = 5_000
-const too_many_pieces = 50_000
-
-fn small_memory() -> List<exec.EnvVar> { [exec.EnvVar { name: "STET_MEMORY", value: "32M" }] }
-
-fn connect(port: net.Port) -> net.Conn { net.connect("127.0.0.1", port) }
-
-fn angles() -> Text { " 45/60".repeat(100) }
-
-fn registration(id: Int) -> Text { "REGISTER {id} {id + 1} 90 60{angles()}" }
 
 // Asks again for up to a minute, while the server gets round to a connection that has closed.
 fn wait_until<E>(is_done: fn() -> Bool fails E, what: Str) {
@@ -46,7 +40,7 @@ fn crowd_in(port: net.Port) -> List<net.Conn> {
 
 // A newcomer is turned away, and those who were there first lose nothing.
 fn fill_with_connections(port: net.Port) {
-  server = start_server(port, small_memory())
+  server = start_server(port, memory(small_memory_mb))
   ann = connect(port)
   expect_reply(ann, registration(1), "OK 1")
   _ = ask(ann, "TAKE ann", "PIECE 1 ")
@@ -67,7 +61,7 @@ fn fill_with_connections(port: net.Port) {
 // Newcomers take every silent client's place, and a blank line doesn't cost a logger its own.
 fn make_room_for_a_newcomer(port: net.Port) {
   io.remove_tree("data")
-  server = start_server(port, small_memory())
+  server = start_server(port, memory(small_memory_mb))
   (ann, silent, blank) = (connect(port), connect(port), connect(port))
   expect_reply(ann, registration(1), "OK 1")
   _ = ask(ann, "TAKE ann", "PIECE 1 ")
@@ -89,7 +83,7 @@ fn make_room_for_a_newcomer(port: net.Port) {
 // An idle client gives way, and a logger that has a piece or waits for one doesn't.
 fn replace_an_idle_client(port: net.Port) {
   io.remove_tree("data")
-  server = start_server(port, small_memory())
+  server = start_server(port, memory(small_memory_mb))
   (ann, bo) = (connect(port), connect(port))
   expect_reply(ann, registration(1), "OK 1")
   _ = ask(ann, "TAKE ann", "PIECE 1 ")
@@ -113,7 +107,7 @@ fn replace_an_idle_client(port: net.Port) {
 
 fn keep_every_logger(port: net.Port) {
   io.remove_tree("data")
-  server = start_server(port, small_memory())
+  server = start_server(port, memory(small_memory_mb))
   holders = List.filled_by(64, _ => connect(port))
   for at, socket in holders {
     expect_reply(socket, registration(at + 1), "OK {at + 1}")
@@ -168,7 +162,7 @@ fn log_until_full(bo: net.Conn, first: Int) -> Int {
 // What's refused changes nothing, and a piece that's dropped meanwhile keeps its new place. This
 // starts with piece 1 filed and piece 2 queued.
 fn fill_with_data(port: net.Port) {
-  server = start_server(port, small_memory())
+  server = start_server(port, memory(small_memory_mb))
   (ann, rig) = (connect(port), connect(port))
   _ = ask(ann, "TAKE ann", "PIECE 2 ")
   for request in [registration(3), "WITHDRAW 3 cy"] { expect_reply(rig, request, "OK 3") }
@@ -215,7 +209,7 @@ fn read_goodbye(socket: net.Conn) -> Text {
 
 // Everyone that the server lets in is served until it stops. This starts with piece 1 at the front.
 fn crowd_in_on_data(port: net.Port, opening: Str) {
-  server = start_server(port, small_memory())
+  server = start_server(port, memory(small_memory_mb))
   ann = connect(port)
   _ = ask(ann, "TAKE ann", "PIECE 1 ")
 
@@ -234,25 +228,18 @@ fn crowd_in_on_data(port: net.Port, opening: Str) {
   }
 }
 
-// Files each piece as it's registered, so that the queue is left with none to spare.
-fn work_until_full(bo: net.Conn, first: Int) {
-  for id in first..too_many_pieces {
-    for request in [registration(id), "TAKE bo 0", "ACK {id}{angles()}"] {
-      if reply_to(bo, request) == "ERR full" { return }
-    }
-  }
-
-  panic("nothing was refused")
-}
-
 // A server that's full of data still has room for its clients, whether they take pieces or wait.
 fn fill_with_both(port: net.Port, are_pieces_filed: Bool) {
   io.remove_tree("data")
-  server = start_server(port, small_memory())
+  server = start_server(port, memory(small_memory_mb))
   (ann, bo) = (connect(port), connect(port))
   expect_reply(bo, registration(1), "OK 1")
   _ = ask(ann, "TAKE ann", "PIECE 1 ")
-  if are_pieces_filed { work_until_full(bo, 2) } else { _ = register_until_full(bo, 2) }
+  if are_pieces_filed {
+    work_until_full(bo, :file, first_depth: 2)
+  } else {
+    _ = register_until_full(bo, 2)
+  }
 
   crowd = crowd_in(port)
   for socket in crowd { expect_reply(socket, "RESULTS 1", "HELD 1 ann") }

@@ -4,7 +4,7 @@ import exec
 import net
 import settings
 import tasks
-import ./client { ask, start_server, stop_server }
+import ./client { ask, connect, start_server, stop_server }
 
 const driller_count = 20
 const logger_count = 200
@@ -13,7 +13,7 @@ const piece_count = logger_count * pieces_per_logger
 
 // Registers a share of the pieces, from the bottom of the hole up.
 fn drill(port: net.Port, driller: Int) {
-  socket = net.connect("127.0.0.1", port)
+  socket = connect(port)
   structures = " 89.99/359.99".repeat(100)
   for round in 0..piece_count / driller_count {
     end = (piece_count - round * driller_count - driller) * 100
@@ -23,9 +23,9 @@ fn drill(port: net.Port, driller: Int) {
 
 // Drops one piece and logs its share of the rest. Returns each piece's number and expected results.
 fn log_pieces(port: net.Port, name: Str) -> List<(Text, Text)> {
-  _ = ask(net.connect("127.0.0.1", port), "TAKE {name}", "PIECE ")
+  _ = ask(connect(port), "TAKE {name}", "PIECE ")
 
-  socket = net.connect("127.0.0.1", port)
+  socket = connect(port)
   var filed = List<(Text, Text)>()
   for _ in 0..pieces_per_logger {
     piece = ask(socket, "TAKE {name}", "PIECE ")
@@ -48,7 +48,7 @@ fn main() {
   _ = exec.stop(first_server, :kill, 10s)
 
   second_server = start_server(port)
-  office = net.connect("127.0.0.1", port)
+  office = connect(port)
   filed = Map.of_pairs(by_logger.flatten())
   if filed.size != piece_count { panic("a piece was filed twice") }
   for id, expected in filed {

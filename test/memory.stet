@@ -4,33 +4,24 @@ import exec
 import io
 import net
 import settings
-import system
 import tasks
 import ./client {
-  ask, expect_reply, reply_to, server_command, start_server, stop_server, try_to_start_server,
+  ask, connect, expect_reply, reply_to, server_command, start_server, stop_server,
+  try_to_start_server,
 }
+import ./filling { Work, memory, registration, work_until_full }
 
 const piece_count = 20_000
 
 // Many clients share each sync of the disk, which would otherwise take most of the time.
 const client_count = 50
 
-fn memory(megabytes: Int) -> List<exec.EnvVar> {
-  [exec.EnvVar { name: "STET_MEMORY", value: system.any_setting("{megabytes}M") }]
-}
-
-fn connect(port: net.Port) -> net.Conn { net.connect("127.0.0.1", port) }
-
-fn registration(depth: Int, structures: Int) -> Text {
-  "REGISTER {depth} {depth + 1} 90 60{" 45/60".repeat(structures)}"
-}
-
 fn register_large_pieces(port: net.Port) {
   server = start_server(port)
   tasks.each_index(client_count, client => {
     socket = connect(port)
     for round in 0..piece_count / client_count {
-      reply = reply_to(socket, registration(round * client_count + client, 100))
+      reply = reply_to(socket, registration(round * client_count + client))
       if not reply.starts_with("OK ") { panic("a piece got {reply}") }
     }
   })
@@ -73,37 +64,20 @@ fn try_each_size(port: net.Port) {
   }
 }
 
-type Work = register | file | withdraw
-
-// Returns none once the server is full.
-fn try_change(socket: net.Conn, request: Str) -> Text? {
-  reply = reply_to(socket, request)
-  if reply == "ERR full" { return none }
-  reply.strip_prefix("OK ") else panic("{request} got {reply}")
-}
-
-fn work_until_full(socket: net.Conn, client: Int, structures: Int, work: Work) {
-  var depth = client
-  while try_change(socket, registration(depth, structures)) is some(id) {
-    depth += client_count
-    request = match work {
-      :register => continue
-      :file => {
-        (taken, _) = ask(socket, "TAKE bo", "PIECE ").cut(' ')
-        "ACK {taken}{" 45/60".repeat(structures)}"
-      }
-      :withdraw => "WITHDRAW {id} cy"
-    }
-
-    if try_change(socket, request) is none { return }
-  }
-}
-
 // Small pieces fill the memory in larger steps, as the bench's lists grow.
 fn restart_when_full(port: net.Port, megabytes: Int, structures: Int, work: Work) {
   io.remove_tree("data")
   server = start_server(port, memory(megabytes))
-  tasks.each_index(client_count, client => work_until_full(connect(port), client, structures, work))
+  tasks.each_index(client_count, client => {
+    work_until_full(
+      connect(port),
+      work,
+      first_depth: client,
+      spacing: client_count,
+      structures: structures,
+    )
+  })
+
   _ = exec.stop(server, :kill, 10s)
 
   restarted = start_server(port, memory(megabytes))

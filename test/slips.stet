@@ -1,13 +1,12 @@
 // Runs the built server, and has one logger send far more slips and blank lines than a connection's
 // memory could hold. The test runner sets PROGRAM and PORT.
-import net
 import settings
-import ./client { ask, expect_reply, start_server, stop_server }
+import ./client { ask, connect, expect_reply, start_server, stop_server }
 
 fn main() {
   port = settings.port("PORT") else panic("PORT isn't set")
   server = start_server(port)
-  ann = net.connect("127.0.0.1", port)
+  ann = connect(port)
   expect_reply(ann, "REGISTER 1000 1450 90 60 90/0", "OK 1")
   _ = ask(ann, "TAKE ann", "PIECE 1 ")
 
