@@ -25,6 +25,9 @@ pub fn stop_server(take server: exec.Child) {
 
 pub fn connect(port: net.Port) -> net.Conn { net.connect("127.0.0.1", port) }
 
+// A connection is closed when it's dropped.
+pub fn disconnect(take _socket: net.Conn) {}
+
 pub fn reply_to(socket: net.Conn, request: Str) -> Text {
   var connection = listener.wrap_outgoing(socket.id(), 2m)
   connection.send("{request}\n")

@@ -6,13 +6,18 @@ import net
 import settings
 import tasks
 import server/listener
-import ./client { ask, connect, expect_reply, reply_to, start_server, stop_server }
+import ./client { ask, connect, disconnect, expect_reply, reply_to, start_server, stop_server }
 import ./filling { angles, memory, registration, too_many_pieces, work_until_full }
 
 const small_memory_mb = 32
 
 // This is several times what fits in that memory.
 const too_many_connections = 5_000
+
+fn start_empty_server(port: net.Port) -> exec.Child {
+  io.remove_tree("data")
+  start_server(port, memory(small_memory_mb))
+}
 
 // Asks again for up to a minute, while the server gets round to a connection that has closed.
 fn wait_until<E>(is_done: fn() -> Bool fails E, what: Str) {
@@ -38,9 +43,20 @@ fn crowd_in(port: net.Port) -> List<net.Conn> {
   panic("nobody was turned away")
 }
 
+// Passes over any replies, and returns the reason in the server's last line.
+fn read_goodbye(socket: net.Conn) -> Text {
+  var connection = listener.wrap_outgoing(socket.id(), 2m)
+  loop {
+    line = connection.read_line(4_096).utf8_lossy()
+    if line.strip_prefix("BYE ") is some(reason) { return reason }
+  }
+}
+
+// ## Connections
+
 // A newcomer is turned away, and those who were there first lose nothing.
 fn fill_with_connections(port: net.Port) {
-  server = start_server(port, memory(small_memory_mb))
+  server = start_empty_server(port)
   ann = connect(port)
   expect_reply(ann, registration(1), "OK 1")
   _ = ask(ann, "TAKE ann", "PIECE 1 ")
@@ -56,12 +72,16 @@ fn fill_with_connections(port: net.Port) {
   crowd.clear()
   wait_until(() => reply_to(connect(port), registration(2)) == "OK 2", "a newcomer was let in")
   stop_server(server)
+
+  restarted = start_server(port, memory(small_memory_mb))
+  expect_reply(connect(port), "STATUS", "STATUS queued 1 held 0 filed 1")
+  _ = ask(connect(port), "TAKE ann", "PIECE 2 ")
+  stop_server(restarted)
 }
 
 // Newcomers take every silent client's place, and a blank line doesn't cost a logger its own.
-fn make_room_for_a_newcomer(port: net.Port) {
-  io.remove_tree("data")
-  server = start_server(port, memory(small_memory_mb))
+fn replace_all_idle_clients_with_a_crowd(port: net.Port) {
+  server = start_empty_server(port)
   (ann, silent, blank) = (connect(port), connect(port), connect(port))
   expect_reply(ann, registration(1), "OK 1")
   _ = ask(ann, "TAKE ann", "PIECE 1 ")
@@ -80,10 +100,9 @@ fn make_room_for_a_newcomer(port: net.Port) {
   stop_server(server)
 }
 
-// An idle client gives way, and a logger that has a piece or waits for one doesn't.
-fn replace_an_idle_client(port: net.Port) {
-  io.remove_tree("data")
-  server = start_server(port, memory(small_memory_mb))
+// One idle client gives way, and the others don't. Nor does a logger that has a piece or waits.
+fn replace_just_one_idle_client_with_one_newcomer(port: net.Port) {
+  server = start_empty_server(port)
   (ann, bo) = (connect(port), connect(port))
   expect_reply(ann, registration(1), "OK 1")
   _ = ask(ann, "TAKE ann", "PIECE 1 ")
@@ -106,8 +125,7 @@ fn replace_an_idle_client(port: net.Port) {
 }
 
 fn keep_every_logger(port: net.Port) {
-  io.remove_tree("data")
-  server = start_server(port, memory(small_memory_mb))
+  server = start_empty_server(port)
   holders = List.filled_by(64, _ => connect(port))
   for at, socket in holders {
     expect_reply(socket, registration(at + 1), "OK {at + 1}")
@@ -126,6 +144,8 @@ fn keep_every_logger(port: net.Port) {
   }
 }
 
+// ## Data
+
 // Returns the number that the first piece to be refused would have had.
 fn register_until_full(rig: net.Conn, first: Int) -> Int {
   for id in first..too_many_pieces {
@@ -137,38 +157,40 @@ fn register_until_full(rig: net.Conn, first: Int) -> Int {
   panic("no piece was refused")
 }
 
-// Returns the piece whose results were refused, which the logger still has. This starts with
-// piece 1 filed and piece 3 withdrawn.
+// Returns the piece whose results were refused, which the logger still has.
 fn log_until_full(bo: net.Conn, first: Int) -> Int {
   for id in first..too_many_pieces {
     _ = ask(bo, "TAKE bo 0", "PIECE {id} ")
     reply = reply_to(bo, "ACK {id}{angles()}")
-    if reply == "ERR full" {
-      correction = "CORRECT {id} bo {id} {id + 1} 0 0"
-      for request in ["WITHDRAW {id} bo", correction, "RELOG 1 bo", "REINSTATE 3"] {
-        expect_reply(bo, request, "ERR full")
-      }
-
-      expect_reply(bo, "RESULTS {id}", "HELD {id} bo")
-      return id
-    }
-
+    if reply == "ERR full" { return id }
     if reply != "OK {id}" { panic("the results of piece {id} got {reply}") }
   }
 
   panic("no results were refused")
 }
 
-// What's refused changes nothing, and a piece that's dropped meanwhile keeps its new place. This
-// starts with piece 1 filed and piece 2 queued.
+// What's refused changes nothing, and a piece that's dropped meanwhile keeps its new place.
 fn fill_with_data(port: net.Port) {
-  server = start_server(port, memory(small_memory_mb))
+  server = start_empty_server(port)
   (ann, rig) = (connect(port), connect(port))
+
+  // Piece 1 is filed, piece 2 is held and piece 3 is withdrawn.
+  for id in 1..=3 { expect_reply(rig, registration(id), "OK {id}") }
+  _ = ask(ann, "TAKE ann", "PIECE 1 ")
+  expect_reply(ann, "ACK 1{angles()}", "OK 1")
   _ = ask(ann, "TAKE ann", "PIECE 2 ")
-  for request in [registration(3), "WITHDRAW 3 cy"] { expect_reply(rig, request, "OK 3") }
+  expect_reply(rig, "WITHDRAW 3 cy", "OK 3")
 
   refused = register_until_full(rig, 4)
-  dropped = log_until_full(connect(port), 4)
+  bo = connect(port)
+  dropped = log_until_full(bo, 4)
+  correction = "CORRECT {dropped} bo {dropped} {dropped + 1} 0 0"
+  for request in ["WITHDRAW {dropped} bo", correction, "RELOG 1 bo", "REINSTATE 3"] {
+    expect_reply(bo, request, "ERR full")
+  }
+
+  expect_reply(bo, "RESULTS {dropped}", "HELD {dropped} bo")
+  disconnect(bo)
   wait_until(() => reply_to(rig, "RESULTS {dropped}") == "QUEUED {dropped}", "bo's piece went back")
   (free, filed) = (refused - dropped, dropped - 3)
   expect_reply(rig, "STATUS", "STATUS queued {free} held 1 filed {filed} withdrawn 1")
@@ -198,15 +220,6 @@ fn openings() -> List<Text> {
   ]
 }
 
-// Passes over any replies, and returns the reason in the server's last line.
-fn read_goodbye(socket: net.Conn) -> Text {
-  var connection = listener.wrap_outgoing(socket.id(), 2m)
-  loop {
-    line = connection.read_line(4_096).utf8_lossy()
-    if line.strip_prefix("BYE ") is some(reason) { return reason }
-  }
-}
-
 // Everyone that the server lets in is served until it stops. This starts with piece 1 at the front.
 fn crowd_in_on_data(port: net.Port, opening: Str) {
   server = start_server(port, memory(small_memory_mb))
@@ -230,8 +243,7 @@ fn crowd_in_on_data(port: net.Port, opening: Str) {
 
 // A server that's full of data still has room for its clients, whether they take pieces or wait.
 fn fill_with_both(port: net.Port, are_pieces_filed: Bool) {
-  io.remove_tree("data")
-  server = start_server(port, memory(small_memory_mb))
+  server = start_empty_server(port)
   (ann, bo) = (connect(port), connect(port))
   expect_reply(bo, registration(1), "OK 1")
   _ = ask(ann, "TAKE ann", "PIECE 1 ")
@@ -252,9 +264,9 @@ fn fill_with_both(port: net.Port, are_pieces_filed: Bool) {
 fn main() {
   port = settings.port("PORT") else panic("PORT isn't set")
   fill_with_connections(port)
-  fill_with_data(port)
-  make_room_for_a_newcomer(port)
-  replace_an_idle_client(port)
+  replace_all_idle_clients_with_a_crowd(port)
+  replace_just_one_idle_client_with_one_newcomer(port)
   keep_every_logger(port)
+  fill_with_data(port)
   for are_pieces_filed in [false, true] { fill_with_both(port, are_pieces_filed) }
 }
