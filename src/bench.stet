@@ -56,7 +56,7 @@ pub type Bench {
   claim @depths.indexes(@pieces, @withdrawals)
 
   // No piece is lost: the queue has each piece that isn't filed or withdrawn, and nothing else.
-  claim every id: PieceId { @queue.items().has(id) == @is_to_be_logged(id) }
+  claim every id: PieceId { @queue.items().has(id) == @ledger().is_to_be_logged(id) }
 
   claim @queue.size + @filed_count() + @withdrawals.size == @pieces.size
 
@@ -66,7 +66,7 @@ pub type Bench {
   }
 
   // Only a piece that's in the queue is held, and a session holds at most one.
-  claim every id, _ in @holders { @is_to_be_logged(id) }
+  claim every id, _ in @holders { @ledger().is_to_be_logged(id) }
   claim every id, holder in @holders {
     every other_id, other in @holders { id == other_id or holder.session != other.session }
   }
@@ -113,18 +113,10 @@ pub spec fn Bench.ledger(self) -> Ledger {
   }
 }
 
-spec fn Bench.is_registered(self, id: PieceId) -> Bool {
-  id <= @pieces.size and not @withdrawals.has(id)
-}
-
-spec fn Bench.is_to_be_logged(self, id: PieceId) -> Bool {
-  @is_registered(id) and not @filings.has(id)
-}
-
 spec fn Bench.filed_count(self) -> Int { @filings.keys().count(id => not @withdrawals.has(id)) }
 
 pub spec fn Bench.is_free(self, id: PieceId) -> Bool {
-  @is_to_be_logged(id) and not @holders.has(id)
+  @ledger().is_to_be_logged(id) and not @holders.has(id)
 }
 
 pub spec fn Bench.holds(self, session: SessionId, id: PieceId) -> Bool {
@@ -171,10 +163,10 @@ pub fn Bench.piece(self, id: PieceId) -> read Piece? {
 
 // Returns the values of a piece that can be logged again.
 pub fn Bench.filed_piece(self, id: PieceId) -> Piece {
-  claim succeeds == (@is_registered(id) and @filings.has(id))
+  claim succeeds == (@ledger().is_active(id) and @filings.has(id))
   claim if succeeds { result == @pieces[id - 1] }
 
-  @check_registered(id)
+  @check_active(id)
   if not @filings.has(id) { fail Refusal.not_filed }
   @pieces[id - 1]
 }
@@ -183,7 +175,7 @@ pub fn Bench.progress(self, id: PieceId) -> Progress {
   claim match result {
     :withdrawn(withdrawal, filing) =>
       @withdrawals.get(id) == withdrawal and @filings.get(id) == filing
-    :filed(filing) => @filings.get(id) == filing and @is_registered(id)
+    :filed(filing) => @filings.get(id) == filing and @ledger().is_active(id)
     :held(logger) => @holders.get(id) is some(holder) and holder.logger == logger
     :queued => id > @pieces.size or @is_free(id)
   }
@@ -290,7 +282,7 @@ pub fn Bench.register(edit self, piece: Piece, save: fn(Change) fails Unsaved) -
 pub fn Bench.hand_out(edit self, holder: Holder) -> PieceId? {
   // The piece wasn't filed or withdrawn, nobody had it, and every piece ahead of it is held.
   claim if result is some(id) {
-    @is_to_be_logged(id)
+    @ledger().is_to_be_logged(id)
       and not (old @holders).has(id)
       and id == @queue.items().first_where(queued => not (old @holders).has(queued))
   }
@@ -305,7 +297,7 @@ pub fn Bench.hand_out(edit self, holder: Holder) -> PieceId? {
   claim if result is none {
     identical(self, old self)
       and (any _, other in @holders { other.session == holder.session } or every id: PieceId {
-        if @is_to_be_logged(id) { @holders.has(id) }
+        if @ledger().is_to_be_logged(id) { @holders.has(id) }
       })
   }
 
@@ -373,15 +365,15 @@ pub fn Bench.withdraw(
   by: LoggerName,
   save: fn(Change) fails Unsaved,
 ) {
-  // It's refused unless the piece is registered, and no other session has it.
+  // It's refused unless the piece is active, and no other session has it.
   claim (fails Refusal)
-    == (not (old self).is_registered(id) or (old self).is_held_by_another(session, id))
+    == (not (old self).ledger().is_active(id) or (old self).is_held_by_another(session, id))
 
   claim if succeeds { @ledger() == (old self).ledger().after(:withdrawn(id, by)) }
   claim @keeps_other_holders(old self, id)
   claim if fails { identical(self, old self) }
 
-  @check_registered(id)
+  @check_active(id)
   @check_no_other_holder(session, id)
   save(:withdrawn(id, by))
   @retire(id, by)
@@ -410,7 +402,7 @@ pub fn Bench.reinstate(edit self, id: PieceId, save: fn(Change) fails Unsaved) {
 
   // Nor is any work done twice or left undone: a logger can have it just if it had no results.
   claim if succeeds {
-    @is_registered(id) and @is_free(id) == not (old @filings).has(id)
+    @ledger().is_active(id) and @is_free(id) == not (old @filings).has(id)
   }
 
   if id > @pieces.size { fail Refusal.missing }
@@ -449,7 +441,7 @@ pub fn Bench.correct(
   }
 
   claim if succeeds {
-    result == @pieces.size and @is_to_be_logged(result) and not @is_registered(id)
+    result == @pieces.size and @ledger().is_to_be_logged(result) and not @ledger().is_active(id)
   }
 
   claim if fails { identical(self, old self) }
@@ -461,7 +453,7 @@ pub fn Bench.correct(
     }
   }
 
-  @check_registered(id)
+  @check_active(id)
   @check_no_other_holder(session, id)
   @check_no_overlap(piece.interval, ignored: id)
   save(:replaced(id, by, piece))
@@ -492,11 +484,11 @@ pub fn Bench.replay(edit self, change: Change) {
       @put_back(id)
     }
     :withdrawn(id, by) => {
-      @check_registered(id)
+      @check_active(id)
       @retire(id, by)
     }
     :replaced(id, by, piece) => {
-      @check_registered(id)
+      @check_active(id)
       @check_no_overlap(piece.interval, ignored: id)
       _ = @replace(id, by, piece)
     }
@@ -504,13 +496,14 @@ pub fn Bench.replay(edit self, change: Change) {
   }
 }
 
-fn Bench.check_registered(self, id: PieceId) {
+// A piece is active if it exists and isn't withdrawn.
+fn Bench.check_active(self, id: PieceId) {
   if id > @pieces.size { fail Refusal.missing }
   if @withdrawals.has(id) { fail Refusal.withdrawn }
 }
 
 fn Bench.check_to_be_logged(self, id: PieceId) {
-  @check_registered(id)
+  @check_active(id)
   if @filings.has(id) { fail Refusal.filed }
 }
 
@@ -530,7 +523,7 @@ fn Bench.check_no_overlap(self, interval: Interval, ignored: PieceId?) {
 }
 
 fn Bench.file(edit self, id: PieceId, filing: Filing, save: fn(Change) fails Unsaved) {
-  proved require @is_to_be_logged(id)
+  proved require @ledger().is_to_be_logged(id)
 
   if filing.orientations.size != @pieces[id - 1].structures.size { fail Refusal.count }
   save(:filed(id, filing))
@@ -541,7 +534,7 @@ fn Bench.file(edit self, id: PieceId, filing: Filing, save: fn(Change) fails Uns
 }
 
 fn Bench.put_back(edit self, id: PieceId) {
-  proved require @is_to_be_logged(id)
+  proved require @ledger().is_to_be_logged(id)
 
   @holders.swap_remove(id)
   @queue.remove(id)
@@ -549,7 +542,7 @@ fn Bench.put_back(edit self, id: PieceId) {
 }
 
 fn Bench.retire(edit self, id: PieceId, by: LoggerName) {
-  proved require @is_registered(id)
+  proved require @ledger().is_active(id)
   claim @ledger() == (old self).ledger().after(:withdrawn(id, by))
   claim identical(@filings, old @filings) and @keeps_other_holders(old self, id)
 
@@ -563,7 +556,7 @@ fn Bench.retire(edit self, id: PieceId, by: LoggerName) {
 fn Bench.replace(edit self, id: PieceId, by: LoggerName, piece: Piece) -> PieceId {
   proved require @ledger().allows(:replaced(id, by, piece))
   claim @ledger() == (old self).ledger().after(:replaced(id, by, piece))
-  claim result == @pieces.size and @is_free(result) and not @is_registered(id)
+  claim result == @pieces.size and @is_free(result) and not @ledger().is_active(id)
   claim identical(@filings, old @filings) and @keeps_other_holders(old self, id)
 
   replacement = @pieces.size + 1

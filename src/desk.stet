@@ -181,9 +181,9 @@ pub fn SharedBench.withdraw(edit self, session: SessionId, id: PieceId, by: Logg
   claim succeeds == any journal.save(change) returned _ { change == :withdrawn(id, by) }
   claim (fails Unsaved) == (journal.save failed _)
 
-  // It's refused unless the piece is registered, and no session but this very one has it.
+  // It's refused unless the piece is active, and no session but this very one has it.
   claim (fails Refusal)
-    == (not (old @bench).ledger().is_registered(id) or (old @bench).is_held_by_another(session, id))
+    == (not (old @bench).ledger().is_active(id) or (old @bench).is_held_by_another(session, id))
 
   @bench.withdraw(session, id, by, journal.save)
   proof ledger.removing_a_piece(@logged_queue, @unsaved_moves, id)
@@ -252,7 +252,7 @@ pub fn SharedBench.relog(edit self, session: SessionId, id: PieceId, by: LoggerN
     fails Refusal | Unsaved {
   // It's refused unless the piece is filed and isn't withdrawn, so never for an overlap.
   spec before = (old @bench).ledger()
-  claim (fails Refusal) == not (before.is_registered(id) and before.filings.has(id))
+  claim (fails Refusal) == not (before.is_active(id) and before.filings.has(id))
   claim if succeeds {
     @bench.ledger() == before.after(:replaced(id, by, before.pieces[id - 1]))
   }

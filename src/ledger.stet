@@ -17,8 +17,8 @@ pub spec fn Ledger.allows(self, change: Change) -> Bool {
     :filed(id, filing) =>
       @is_to_be_logged(id) and filing.orientations.size == @pieces[id - 1].structures.size
     :put_back(id) => @is_to_be_logged(id)
-    :withdrawn(id, _) => @is_registered(id)
-    :replaced(id, _, piece) => @is_registered(id)
+    :withdrawn(id, _) => @is_active(id)
+    :replaced(id, _, piece) => @is_active(id)
       and every other: PieceId { other == id or not @occupies(other, piece.interval) }
     :reinstated(id) => @is_withdrawn_unreplaced(id)
       and every other: PieceId { not @occupies(other, @pieces[id - 1].interval) }
@@ -61,21 +61,22 @@ pub spec fn Ledger.after(self, change: Change) -> Ledger {
   next
 }
 
-pub spec fn Ledger.is_registered(self, id: PieceId) -> Bool {
+// The piece exists, and isn't withdrawn.
+pub spec fn Ledger.is_active(self, id: PieceId) -> Bool {
   id <= @pieces.size and not @withdrawals.has(id)
 }
 
-spec fn Ledger.is_to_be_logged(self, id: PieceId) -> Bool {
-  @is_registered(id) and not @filings.has(id)
+pub spec fn Ledger.is_to_be_logged(self, id: PieceId) -> Bool {
+  @is_active(id) and not @filings.has(id)
 }
 
 spec fn Ledger.is_withdrawn_unreplaced(self, id: PieceId) -> Bool {
   id <= @pieces.size and @withdrawals.get(id) is some(withdrawal) and withdrawal.replacement is none
 }
 
-// The piece is registered, and has some of these depths.
+// The piece is active, and has some of these depths.
 pub spec fn Ledger.occupies(self, id: PieceId, interval: Interval) -> Bool {
-  @is_registered(id) and overlaps(@pieces[id - 1].interval, interval)
+  @is_active(id) and overlaps(@pieces[id - 1].interval, interval)
 }
 
 pub spec fn all_but(queue: [PieceId], id: PieceId) -> [PieceId] {
