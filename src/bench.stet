@@ -376,7 +376,7 @@ pub fn Bench.withdraw(
   @check_active(id)
   @check_no_other_holder(session, id)
   save(:withdrawn(id, by))
-  @retire(id, by)
+  @apply_withdrawal(id, by, new_piece: none)
 }
 
 // Takes back a withdrawal. The piece is filed again if it was, or else joins the back of the queue.
@@ -459,7 +459,8 @@ pub fn Bench.correct(
   save(:replaced(id, by, piece))
 
   holder = @holders.get(id)
-  replacement = @replace(id, by, piece)
+  @apply_withdrawal(id, by, piece)
+  replacement = @pieces.size
   if holder is some(same_holder) { @holders[replacement] = same_holder }
   replacement
 }
@@ -485,12 +486,12 @@ pub fn Bench.replay(edit self, change: Change) {
     }
     :withdrawn(id, by) => {
       @check_active(id)
-      @retire(id, by)
+      @apply_withdrawal(id, by, new_piece: none)
     }
     :replaced(id, by, piece) => {
       @check_active(id)
       @check_no_overlap(piece.interval, ignored: id)
-      _ = @replace(id, by, piece)
+      @apply_withdrawal(id, by, piece)
     }
     :reinstated(id) => @reinstate(id, _ => {})
   }
@@ -541,33 +542,30 @@ fn Bench.put_back(edit self, id: PieceId) {
   @queue.push_front(id)
 }
 
-fn Bench.retire(edit self, id: PieceId, by: LoggerName) {
-  proved require @ledger().is_active(id)
-  claim @ledger() == (old self).ledger().after(:withdrawn(id, by))
+// Withdraws the piece. If there's a `new_piece`, that replaces it under the next number.
+fn Bench.apply_withdrawal(edit self, id: PieceId, by: LoggerName, take new_piece: Piece?) {
+  proved require @ledger().allows(withdrawal_change(id, by, new_piece))
+  claim @ledger() == (old self).ledger().after(withdrawal_change(id, by, new_piece))
+  claim new_piece is none or (@is_free(@pieces.size) and not @ledger().is_active(id))
   claim identical(@filings, old @filings) and @keeps_other_holders(old self, id)
 
+  next_id = @pieces.size + 1
   @depths.remove(Span { interval: @pieces[id - 1].interval, piece: id })
-  @withdrawals[id] = Withdrawal { by, replacement: none }
+  @withdrawals[id] = Withdrawal { by, replacement: if new_piece is none { none } else { next_id } }
   proof withdrawing_a_piece(@filings, old @withdrawals, @withdrawals, id)
   @holders.swap_remove(id)
-  if not @filings.has(id) { @queue.remove(id) }
+
+  if take new_piece is some(piece) {
+    @depths.add(Span { interval: piece.interval, piece: next_id })
+    @pieces.push(piece)
+    if @filings.has(id) { @queue.push_back(next_id) } else { @queue.replace(id, next_id) }
+  } else if not @filings.has(id) {
+    @queue.remove(id)
+  }
 }
 
-fn Bench.replace(edit self, id: PieceId, by: LoggerName, piece: Piece) -> PieceId {
-  proved require @ledger().allows(:replaced(id, by, piece))
-  claim @ledger() == (old self).ledger().after(:replaced(id, by, piece))
-  claim result == @pieces.size and @is_free(result) and not @ledger().is_active(id)
-  claim identical(@filings, old @filings) and @keeps_other_holders(old self, id)
-
-  replacement = @pieces.size + 1
-  @depths.remove(Span { interval: @pieces[id - 1].interval, piece: id })
-  @withdrawals[id] = Withdrawal { by, replacement }
-  proof withdrawing_a_piece(@filings, old @withdrawals, @withdrawals, id)
-  @depths.add(Span { interval: piece.interval, piece: replacement })
-  @pieces.push(piece)
-  @holders.swap_remove(id)
-  if @filings.has(id) { @queue.push_back(replacement) } else { @queue.replace(id, replacement) }
-  replacement
+spec fn withdrawal_change(id: PieceId, by: LoggerName, new_piece: Piece?) -> Change {
+  if new_piece is some(piece) { :replaced(id, by, piece) } else { :withdrawn(id, by) }
 }
 
 // A withdrawal takes one from the count of filed pieces, if the piece was filed.
