@@ -225,17 +225,15 @@ pub fn SharedBench.correct(
       and @bench.holds(session, result) == (old @bench).holds(session, id)
   }
 
-  prove every queued in @logged_queue + @unsaved_moves { @bench.ledger().queue.has(queued) }
-  prove every queued in @logged_queue + @unsaved_moves { queued <= @bench.ledger().pieces.size }
   replacement = @bench.correct(session, id, by, piece, journal.save)
-
-  // The replacement takes the piece's place, even one that the disk hasn't taken yet.
   proof ledger.adding_a_piece(@logged_queue, @unsaved_moves, replacement)
   proof ledger.replacing_a_piece(@logged_queue, @unsaved_moves, id, replacement)
-  spec moves = @unsaved_moves
+
+  // The replacement takes the piece's place, even one that the disk hasn't taken yet.
   @unsaved_moves = @unsaved_moves.map(moved => if moved == id { replacement } else { moved })
-  prove @unsaved_moves == replacing(moves, id, replacement)
-  prove if @bench.ledger().filings.has(id) { @unsaved_moves == moves }
+
+  // A filed piece isn't in the queue, so it has no move to pass on. Its replacement joins the back.
+  prove if @bench.ledger().filings.has(id) { @unsaved_moves == old @unsaved_moves }
   @logged_queue = proof_only(
     if @bench.ledger().filings.has(id) {
       @logged_queue + [replacement]
