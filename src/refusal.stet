@@ -1,4 +1,4 @@
-// Why a request is refused. A refused request changes nothing.
+// Why a request is refused. A refused request changes nothing. README.md explains these to users.
 import ./piece { LoggerName, PieceId }
 
 pub type Refusal =
